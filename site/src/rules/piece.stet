@@ -41,6 +41,8 @@ pub data Piece {
   key item: Item,
   form: Form,
   width: Width,
+  // The width that it's swelling to.
+  full_width: Width,
   place: Place,
   // The offset that it's sliding to.
   seat: Offset = 0,
@@ -54,6 +56,7 @@ pub fn Piece.new(item: Item, rank: Rank) -> Piece {
     item,
     form: item.form,
     width: item.form.width,
+    full_width: item.form.width,
     place: :carried(Perch { rank, offset: 0 }),
   }
 }
@@ -102,13 +105,26 @@ pub fn Piece.land(edit self, swum: Distance) -> Rank? {
 }
 
 fn Piece.crumple(edit self, percent: Int) {
-  @width = min(@width, max(@width * percent / 100, least_crumpled_width))
-  @is_crumpled = true
+  @width = crumpled(@width, percent)
+  @full_width = crumpled(@full_width, percent)
+  @is_crumpled = @full_width < @form.width
 }
 
-// A speared piece slides back as fast as the narwhal swims, so the tusk seems to run through it.
+fn crumpled(width: Width, percent: Int) -> Width {
+  min(width, max(width * percent / 100, least_crumpled_width))
+}
+
+// A crumpled piece stays just as crumpled in its new form.
+pub fn Piece.change_to(edit self, form: Form) {
+  @full_width = @full_width * form.width / @form.width
+  @form = form
+}
+
+// Swells and slides by a centimeter. A speared piece slides back as fast as the narwhal swims, so
+// the tusk seems to run through it.
 pub fn Piece.settle(edit self) {
   :carried(perch) = @place else return
+  @width = min(@width + 1, @full_width)
   offset = @seat.clamp(perch.offset - 1, perch.offset + 1)
   @place = :carried(Perch { rank: perch.rank, offset })
 }

@@ -1,11 +1,18 @@
 // A swim through the crack. It uses whole numbers, and no clock or chance of its own.
 import ./crack { Crack }
 import ./piece { Distance, Perch, Piece, finish }
+import ./reactions { Reaction }
 import ./seating
 import ./setup { Rank, Setup }
 import ./wardrobe { Form }
 
-pub type Event = popped_off(form: Form, from: Rank) | speared(form: Form, by: Rank)
+// Things meet as soon as one is speared. Those that set off together take this long to notice.
+const mingling_interval = 60
+
+pub type Event =
+  | popped_off(form: Form, from: Rank)
+  | speared(form: Form, by: Rank)
+  | reacted(reaction: Reaction, on: Rank)
 
 pub data Entry { at: Distance, event: Event }
 
@@ -57,23 +64,46 @@ pub fn Swim.seek(edit self, to: Distance) {
 fn Swim.step(edit self) {
   require @swum < finish
 
-  @swum += 1
-  logged = @log.size
-  for edit piece in @pieces {
-    piece.settle()
-    if piece.land(@swum) is some(rank) {
-      @log.push(Entry { at: @swum, event: :speared(piece.form, rank) })
-    }
-  }
+  now = @swum + 1
+  var events = move_pieces(edit @pieces, now)
+  if now % mingling_interval == 0 or not events.is_empty() { events.append(mingle(edit @pieces)) }
 
   // The ice has the last word, so that nothing is ever seen where it doesn't fit.
-  for edit piece in @pieces {
-    if piece.squeeze(@crack, @swum) is some(rank) {
-      @log.push(Entry { at: @swum, event: :popped_off(piece.form, rank) })
-    }
+  events.append(squeeze(edit @pieces, @crack, now))
+  if not events.is_empty() { assign_seats(edit @pieces) }
+  @swum = now
+  @log.append(events.map(event => Entry { at: now, event }))
+}
+
+fn move_pieces(edit pieces: List<Piece>, now: Distance) -> List<Event> {
+  var events = List<Event>()
+  for edit piece in pieces {
+    piece.settle()
+    if piece.land(now) is some(rank) { events.push(:speared(piece.form, rank)) }
   }
 
-  if @log.size > logged { assign_seats(edit @pieces) }
+  events
+}
+
+fn mingle(edit pieces: List<Piece>) -> List<Event> {
+  var events = List<Event>()
+  for reaction in Reaction.all {
+    index = pieces.find_where(piece => reaction.can_change(piece, pieces)) else continue
+    rank = pieces[index].carrier() else panic("only a carried piece reacts")
+    pieces[index].change_to(reaction.after)
+    events.push(:reacted(reaction, rank))
+  }
+
+  events
+}
+
+fn squeeze(edit pieces: List<Piece>, crack: Crack, now: Distance) -> List<Event> {
+  var events = List<Event>()
+  for edit piece in pieces {
+    if piece.squeeze(crack, now) is some(rank) { events.push(:popped_off(piece.form, rank)) }
+  }
+
+  events
 }
 
 fn assign_seats(edit pieces: List<Piece>) {
