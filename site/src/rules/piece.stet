@@ -35,6 +35,7 @@ pub fn Perch.x(self, swum: Distance) -> Int { leader_start - spacing * @rank + @
 pub type Place =
   | carried(Perch)
   | popped(from: Perch, at: Distance, to: Rank)
+  | stolen(from: Perch, at: Distance, to: Rank)
   | stranded(from: Perch, at: Distance)
 
 pub data Piece {
@@ -75,6 +76,8 @@ pub fn Piece.obeys_the_ice(self, crack: Crack, swum: Distance) -> Bool {
     // Whatever has come off didn't fit, and is on its way to the next tusk.
     :popped(from, at, to) =>
       @width > crack.room_at(from.x(at)) and to == from.rank + 1 and at <= swum < at + flight_time
+    // A magnet needs no excuse.
+    :stolen(_, at, _) => @item.is_steel and at <= swum < at + flight_time <= finish
     // It's only left on the ice if there's no next tusk.
     :stranded(from, at) =>
       @width > crack.room_at(from.x(at)) and from.rank == last_rank and at <= swum
@@ -94,11 +97,18 @@ pub fn Piece.squeeze(edit self, crack: Crack, swum: Distance) -> Rank? {
   perch.rank
 }
 
+pub fn Piece.pull_to(edit self, thief: Rank, swum: Distance) {
+  if @place is :carried(perch) { @place = :stolen(perch, swum, thief) }
+}
+
 // Puts the piece on the tip of a tusk if its flight is over, and says whose.
 pub fn Piece.land(edit self, swum: Distance) -> Rank? {
-  :popped(_, at, to) = @place else return none
+  (:popped(_, at, to) | :stolen(_, at, to)) = @place else return none
   if swum < at + flight_time { return none }
-  @crumple(if to == last_rank { packed_percent } else { crumpled_percent })
+  if @place is :popped(_, _, _) {
+    @crumple(if to == last_rank { packed_percent } else { crumpled_percent })
+  }
+
   @place = :carried(Perch { rank: to, offset: tusk_length })
   @joined_at = swum
   to

@@ -1,6 +1,7 @@
 // A swim through the crack. It uses whole numbers, and no clock or chance of its own.
 import ./crack { Crack }
-import ./piece { Distance, Perch, Piece, finish }
+import ./magnet
+import ./piece { Distance, Perch, Piece, finish, flight_time }
 import ./reactions { Reaction }
 import ./seating
 import ./setup { Rank, Setup }
@@ -9,10 +10,14 @@ import ./wardrobe { Form }
 // Things meet as soon as one is speared. Those that set off together take this long to notice.
 const mingling_interval = 60
 
+// The magnet takes one thing at a time.
+const theft_interval = 330
+
 pub type Event =
   | popped_off(form: Form, from: Rank)
   | speared(form: Form, by: Rank)
   | reacted(reaction: Reaction, on: Rank)
+  | stolen(form: Form, from: Rank, by: Rank)
 
 pub data Entry { at: Distance, event: Event }
 
@@ -67,6 +72,9 @@ fn Swim.step(edit self) {
   now = @swum + 1
   var events = move_pieces(edit @pieces, now)
   if now % mingling_interval == 0 or not events.is_empty() { events.append(mingle(edit @pieces)) }
+  if now % theft_interval == 0 and now + flight_time <= finish {
+    events.append(steal(edit @pieces, now))
+  }
 
   // The ice has the last word, so that nothing is ever seen where it doesn't fit.
   events.append(squeeze(edit @pieces, @crack, now))
@@ -95,6 +103,12 @@ fn mingle(edit pieces: List<Piece>) -> List<Event> {
   }
 
   events
+}
+
+fn steal(edit pieces: List<Piece>, now: Distance) -> List<Event> {
+  theft = magnet.next_theft(pieces) else return []
+  pieces[theft.index].pull_to(theft.by, now)
+  [:stolen(pieces[theft.index].form, theft.from, theft.by)]
 }
 
 fn squeeze(edit pieces: List<Piece>, crack: Crack, now: Distance) -> List<Event> {
