@@ -84,8 +84,21 @@ pub fn Piece.obeys_the_ice(self, crack: Crack, swum: Distance) -> Bool {
   }
 }
 
+// The same, in the middle of a step, before the ice has had its turn at what's being carried.
+pub fn Piece.is_accounted_for(self, crack: Crack, swum: Distance) -> Bool {
+  @place is :carried(_) or @obeys_the_ice(crack, swum)
+}
+
 // Takes the piece off if it's too wide for where it is, and says who lost it.
 pub fn Piece.squeeze(edit self, crack: Crack, swum: Distance) -> Rank? {
+  claim if old @place is :carried(perch) and @width > crack.room_at(perch.x(swum)) {
+    @place is (:popped(from, at, _) | :stranded(from, at)) and from == perch and at == swum
+  } else {
+    @place == old @place
+  }
+
+  claim self == Piece { ..old self, place: @place }
+
   :carried(perch) = @place else return none
   if @width <= crack.room_at(perch.x(swum)) { return none }
   @place = if perch.rank == last_rank {
@@ -99,6 +112,10 @@ pub fn Piece.squeeze(edit self, crack: Crack, swum: Distance) -> Rank? {
 
 pub fn Piece.pull_to(edit self, thief: Rank, swum: Distance) {
   if @place is :carried(perch) { @place = :stolen(perch, swum, thief) }
+}
+
+pub spec fn Piece.is_due_to_land(self, swum: Distance) -> Bool {
+  @place is (:popped(_, at, _) | :stolen(_, at, _)) and at + flight_time <= swum
 }
 
 // Puts the piece on the tip of a tusk if its flight is over, and says whose.

@@ -5,7 +5,7 @@ import ./piece { Distance, Perch, Piece, finish, flight_time }
 import ./reactions { Reaction }
 import ./seating
 import ./setup { Rank, Setup }
-import ./wardrobe { Form }
+import ./wardrobe { Form, Item }
 
 // Things meet as soon as one is speared. Those that set off together take this long to notice.
 const mingling_interval = 60
@@ -29,9 +29,11 @@ pub type Swim {
   pub readonly log: List<Entry> = [],
 }
   // Nothing vanishes, and nothing is doubled.
-  claim @pieces.map(piece => piece.item) == @setup.items_in_use()
+  claim items_of(@pieces) == @setup.items_in_use()
   // Things come off exactly when they're too wide.
   claim every piece in @pieces { piece.obeys_the_ice(@crack, @swum) }
+
+fn items_of(pieces: [Piece]) -> List<Item> { pieces.map(piece => piece.item) }
 
 pub fn Swim.new(setup: Setup) -> Swim {
   var pieces = setup.items_in_use().map(item => {
@@ -62,15 +64,19 @@ pub fn Swim.load_of(self, rank: Rank) -> List<Piece> {
 
 // Goes to any moment of the swim. To go back, it swims again from the start.
 pub fn Swim.seek(edit self, to: Distance) {
+  claim @swum == to and @setup == old @setup
+
   if to < @swum { self = Swim(@setup) }
   while @swum < to { @step() }
 }
 
 fn Swim.step(edit self) {
   require @swum < finish
+  claim @swum == old @swum + 1 and @setup == old @setup
 
   now = @swum + 1
   var events = move_pieces(edit @pieces, now)
+  prove every piece in @pieces { piece.is_accounted_for(@crack, now) }
   if now % mingling_interval == 0 or not events.is_empty() { events.append(mingle(edit @pieces)) }
   if now % theft_interval == 0 and now + flight_time <= finish {
     events.append(steal(edit @pieces, now))
@@ -84,6 +90,9 @@ fn Swim.step(edit self) {
 }
 
 fn move_pieces(edit pieces: List<Piece>, now: Distance) -> List<Event> {
+  claim changes_only_loads(old pieces, pieces)
+  claim every piece in pieces { not piece.is_due_to_land(now) }
+
   var events = List<Event>()
   for edit piece in pieces {
     piece.settle()
@@ -94,6 +103,8 @@ fn move_pieces(edit pieces: List<Piece>, now: Distance) -> List<Event> {
 }
 
 fn mingle(edit pieces: List<Piece>) -> List<Event> {
+  claim changes_only_loads(old pieces, pieces)
+
   var events = List<Event>()
   for reaction in Reaction.all {
     index = pieces.find_where(piece => reaction.can_change(piece, pieces)) else continue
@@ -112,6 +123,10 @@ fn steal(edit pieces: List<Piece>, now: Distance) -> List<Event> {
 }
 
 fn squeeze(edit pieces: List<Piece>, crack: Crack, now: Distance) -> List<Event> {
+  proved require every piece in pieces { piece.is_accounted_for(crack, now) }
+  claim items_of(pieces) == items_of(old pieces)
+  claim every piece in pieces { piece.obeys_the_ice(crack, now) }
+
   var events = List<Event>()
   for edit piece in pieces {
     if piece.squeeze(crack, now) is some(rank) { events.push(:popped_off(piece.form, rank)) }
@@ -121,6 +136,15 @@ fn squeeze(edit pieces: List<Piece>, crack: Crack, now: Distance) -> List<Event>
 }
 
 fn assign_seats(edit pieces: List<Piece>) {
+  claim items_of(pieces) == items_of(old pieces)
+  claim every index, piece in pieces { piece == Piece { ..(old pieces)[index], seat: piece.seat } }
+
   seats = pieces.map(piece => seating.seat_for(piece, pieces))
   for index, edit piece in pieces { piece.seat = seats[index] }
+}
+
+// The items are the same, and any that isn't on a narwhal afterward is just as it was.
+spec fn changes_only_loads(before: [Piece], after: [Piece]) -> Bool {
+  items_of(after) == items_of(before)
+    and every index, piece in after { piece.place is :carried(_) or piece == before[index] }
 }
