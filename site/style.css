@@ -9,6 +9,9 @@
   --red-ink: #b93226;
   --pencil: #5d6577;
   --highlighter: #ffe36e;
+  --ice: #ffffff8c;
+  --water: #62b4d96b;
+  --freehand: 14px 5px 12px 4px / 5px 12px 4px 14px;
   --margin-width: 12rem;
 }
 
@@ -54,3 +57,54 @@ main > header {
 }
 
 main > header p { color: var(--pencil); }
+
+/* Everything is drawn with one pen, however it's scaled. */
+.inked {
+  stroke: var(--ink);
+  stroke-width: var(--pen, 1.4px);
+  stroke-linecap: round;
+  stroke-linejoin: round;
+  vector-effect: non-scaling-stroke;
+}
+
+.thumbnail { overflow: visible; }
+
+.toolbar, .buttons {
+  display: flex;
+  flex-wrap: wrap;
+  align-items: center;
+  gap: 0.5rem;
+}
+
+.toolbar {
+  justify-content: space-between;
+  margin-block: 0.5rem 0.7rem;
+}
+
+.buttons button {
+  height: auto;
+  padding: 0.3rem 0.6rem;
+  border: 1.5px solid;
+  border-radius: var(--freehand);
+  color: var(--ink);
+  background: var(--paper);
+  box-shadow: none;
+  font-size: 1.05rem;
+}
+
+.buttons button:enabled:hover { background: #fff3bd; }
+
+.buttons button.go {
+  --nib: 2;
+  min-width: 11.5rem;
+  background: var(--highlighter);
+  box-shadow: 2px 2px 0 var(--ink);
+  font-size: 1.35rem;
+}
+
+.frame {
+  position: relative;
+  overflow: hidden;
+  border: 1.5px solid;
+  border-radius: var(--freehand);
+}

@@ -4,6 +4,7 @@ import ./alphabet
 import ./point { Point }
 
 const letter_gap = 2.9
+const word_gap = 6.0
 const slant = 0.16
 
 // The word stands on y = 0, and begins at x = 0.
@@ -22,6 +23,11 @@ pub fn write(word: Str) -> Word {
   var hand = random.new(word.bytes.sum(byte => Int(byte)))
   var path = "", left = letter_gap / 2.0
   for letter in word.chars {
+    if letter == ' ' {
+      left += word_gap
+      continue
+    }
+
     strokes = alphabet.strokes_of(letter) else panic("the alphabet lacks a letter")
     size = 0.95 + 0.12 * hand.float()
     lift = 1.1 * (hand.float() - 0.5)

@@ -1,10 +1,10 @@
 // Where each piece belongs on the narwhal that has it.
 import ./piece { Offset, Piece }
 
-const hat_seat = -2
-const first_seat = 22
-const last_seat = 118
-const most_elbow_room = 48
+const hat_seat = 4
+const first_seat = 34
+const last_seat = 108
+const most_elbow_room = 54
 
 pub fn seat_for(piece: Piece, pieces: [Piece]) -> Offset {
   if is_round_waist(piece) {

@@ -32,3 +32,11 @@ svg {
 @keyframes strike {
   from { stroke-dashoffset: 1; opacity: 0; }
 }
+
+.caption {
+  fill: none;
+  stroke: currentColor;
+  stroke-width: 1.8;
+  stroke-linecap: round;
+  stroke-linejoin: round;
+}

@@ -1,4 +1,5 @@
 import ../ink/lettering
+import ../ink/point { Point }
 
 // Text in the scientist's handwriting. Each word is a picture of its own, so that lines wrap, and
 // the plain text is there too, for screen readers. Fresh text appears a word at a time.
@@ -29,4 +30,15 @@ view Word(text: Str, index: Int, is_crossed_out: Bool) {
       />
     }
   </svg>
+}
+
+// Handwriting inside a picture, centered on a point.
+pub view Caption(text: Str, at: Point, size: F64 = 1.0, ...g) {
+  live writing = lettering.write(text)
+
+  <g transform="translate({at.svg()}) scale({size})" ...>
+    <g class="caption">
+      <path d={@writing.path} transform="translate({-@writing.width / 2.0} 6)"/>
+    </g>
+  </g>
 }

@@ -1,0 +1,62 @@
+// The swim that's on the page, and the controls that play it.
+import ../rules/crack { Crack }
+import ../rules/piece { Distance, finish }
+import ../rules/setup { Setup }
+import ../rules/swim { Swim }
+
+// In centimeters a second.
+const cruising_speed = 170.0
+const slowest_speed = 45.0
+
+pub var swim = Swim(first_setup())
+pub var is_playing = false
+
+pub live setup = @swim.setup
+live seed = @setup.seed
+pub live crack = Crack(@seed)
+pub live is_at_start = @swim.swum == 0
+pub live is_over = @swim.is_over()
+
+// A few things are on already, to show where things go.
+fn first_setup() -> Setup {
+  var first = Setup(153)
+  first.give(:sombrero, :agnes)
+  first.give(:kettle, :bjorn)
+  first.give(:tutu, :clive)
+  first.give(:glove, :clive)
+  first
+}
+
+pub fn play() {
+  if @is_over { @swim.seek(0) }
+  @is_playing = true
+}
+
+pub fn pause() { @is_playing = false }
+
+pub fn wind_to(distance: Distance) {
+  pause()
+  @swim.seek(distance)
+}
+
+task keep_swimming {
+  run while @is_playing
+
+  var last_frame = await Window.next_frame()
+  var distance = F64(@swim.swum)
+  while not @swim.is_over() {
+    now = await Window.next_frame()
+
+    // A hidden tab gets no frames, so a long gap counts as a short one.
+    distance += speed_at(distance) * min(now - last_frame, 250.0) / 1000.0
+    last_frame = now
+    @swim.seek(distance.to_int_clamped(0, finish))
+  }
+
+  pause()
+}
+
+// The line gathers speed at the start, and glides to a stop.
+fn speed_at(distance: F64) -> F64 {
+  min(slowest_speed + 2.0 * min(distance, F64(finish) - distance), cruising_speed)
+}

@@ -1,0 +1,27 @@
+import ../rules/piece { finish }
+import ../state/trial
+import ./hand { Hand }
+
+pub view SwimButtons() {
+  live label = if trial.is_playing {
+    "Hold still"
+  } else if trial.is_over {
+    "Swim again"
+  } else if trial.is_at_start {
+    "Let them swim!"
+  } else {
+    "Carry on"
+  }
+
+  <div class="buttons">
+    <button class="go" on.click={if trial.is_playing { trial.pause() } else { trial.play() }}>
+      <Hand text={@label}/>
+    </button>
+    <button disabled={trial.is_at_start} on.click={trial.wind_to(0)}>
+      <Hand text="To the start"/>
+    </button>
+    <button disabled={trial.is_over} on.click={trial.wind_to(finish)}>
+      <Hand text="To the end"/>
+    </button>
+  </div>
+}

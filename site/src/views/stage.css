@@ -1,0 +1,12 @@
+#stage {
+  display: block;
+  width: 100%;
+  background: var(--ice);
+}
+
+.swimming { --stroke-time: 0.25s; }
+.water { fill: var(--water); }
+.walls { fill: none; stroke-width: 1.8px; }
+.ripples { fill: none; stroke: #3a83a8; stroke-width: 1.4; stroke-linecap: round; opacity: 0.6; }
+.hatching { fill: none; stroke: var(--ink); stroke-width: 1.1; opacity: 0.45; }
+.gauge { color: var(--red-ink); fill: none; stroke: currentColor; stroke-width: 1.6; }

@@ -1,0 +1,51 @@
+// The main picture: the narwhals, their things, and the stretch of ice that they're in.
+import ../ink/ice
+import ../ink/point { Point }
+import ../ink/staging
+import ../rules/crack { Crack, Squeeze, squeeze_length }
+import ../state/trial
+import ./hand { Caption }
+import ./narwhal { Animal }
+import ./thing { Thing }
+
+pub view Stage() {
+  <svg
+    id="stage"
+    class.swimming={trial.is_playing}
+    viewBox="0 {-staging.height / 2.0} {staging.width} {staging.height}"
+    role="img"
+    aria-label="Five narwhals in a crack in the ice"
+  >
+    <g class="ice" transform="translate({-trial.swim.swum} 0)"><Ice crack={trial.crack}/></g>
+    for rank, narwhal in trial.setup.line key narwhal {
+      <g transform="translate({staging.forehead(rank).svg()})"><Animal narwhal={narwhal}/></g>
+    }
+    for piece in trial.swim.pieces {
+      <g
+        class="piece"
+        data-form={piece.form.name}
+        transform={staging.pose_of(piece, trial.swim).svg()}
+      >
+        <Thing form={piece.form} is_crumpled={piece.is_crumpled}/>
+      </g>
+    }
+  </svg>
+}
+
+view Ice(crack: Crack) {
+  <path class="water" d={ice.water(crack)}/>
+  <path class="ripples" d={ice.ripples(crack)}/>
+  <path class="hatching" d={ice.hatching(crack)}/>
+  <path class="walls inked" d={ice.walls(crack)}/>
+  for squeeze in crack.squeezes { <Gauge squeeze={squeeze}/> }
+}
+
+view Gauge(squeeze: Squeeze) {
+  x = squeeze.x + squeeze_length / 2
+  edge = squeeze.gap / 2
+
+  <g class="gauge">
+    <path d="M{x} {-edge - 38}v36m-5-9l5 9 5-9M{x} {edge + 38}v-36m-5 9l5-9 5 9"/>
+    <Caption text="{squeeze.gap} cm" at={Point(F64(x), F64(-edge - 54))}/>
+  </g>
+}
