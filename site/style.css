@@ -34,6 +34,11 @@ h1 {
   line-height: 1.2;
 }
 
+h2 {
+  --nib: 2;
+  font-size: 1.4rem;
+}
+
 .sheet {
   display: flex;
   max-width: 112rem;
@@ -100,6 +105,14 @@ main > header p { color: var(--pencil); }
   background: var(--highlighter);
   box-shadow: 2px 2px 0 var(--ink);
   font-size: 1.35rem;
+}
+
+/* These are the parts of the picture's length that the five narwhals don't take up. */
+.experiment {
+  --behind-line: 1.1%;
+  --ahead-of-line: 10.2%;
+  position: relative;
+  user-select: none;
 }
 
 .frame {

@@ -1,16 +1,29 @@
+import widgets/tooltips
+import ./state/dressing
 import ./views/controls
 import ./views/hand { Hand }
+import ./views/margin
 import ./views/stage { Stage }
 
 view Page() {
-  <div class="sheet light">
+  <div
+    class="sheet light"
+    on.keydown.escape={margin.put_down()}
+    on.touchmove={if dressing.drag.is_lifted { event.prevent_default() }}
+  >
+    <margin.Margin/>
     <main>
       <header>
         <h1><Hand text="Narwhals in Single File"/></h1>
         <p><Hand text="Field notes on some entirely natural behavior"/></p>
       </header>
-      <div class="toolbar"><controls.SwimButtons/></div>
-      <div class="frame"><Stage/></div>
+      <div class="toolbar"><controls.SwimButtons/><controls.OutfitButtons/></div>
+      <div class="experiment">
+        <div class="frame"><Stage/></div>
+        <margin.Lanes/>
+      </div>
     </main>
+    <margin.DraggedItem/>
+    <tooltips.Tooltips/>
   </div>
 }

@@ -1,8 +1,10 @@
 // The swim that's on the page, and the controls that play it.
+import extra/undo
 import ../rules/crack { Crack }
 import ../rules/piece { Distance, finish }
-import ../rules/setup { Setup }
+import ../rules/setup { Narwhal, Setup }
 import ../rules/swim { Swim }
+import ../rules/wardrobe { Item }
 
 // In centimeters a second.
 const cruising_speed = 170.0
@@ -10,12 +12,14 @@ const slowest_speed = 45.0
 
 pub var swim = Swim(first_setup())
 pub var is_playing = false
+var history = undo.History<Setup>.new()
 
 pub live setup = @swim.setup
 live seed = @setup.seed
 pub live crack = Crack(@seed)
 pub live is_at_start = @swim.swum == 0
 pub live is_over = @swim.is_over()
+pub live can_undo = @history.can_undo()
 
 // A few things are on already, to show where things go.
 fn first_setup() -> Setup {
@@ -25,6 +29,31 @@ fn first_setup() -> Setup {
   first.give(:tutu, :clive)
   first.give(:glove, :clive)
   first
+}
+
+pub fn give(item: Item, wearer: Narwhal?) { change(next => next.give(item, wearer)) }
+
+pub fn undress() { change(next => next.undress()) }
+
+pub fn deal() {
+  luck = Random.below(1_000_000)
+  change(next => next.deal(luck))
+}
+
+pub fn undo_change() {
+  var earlier = copy @swim.setup
+  if @history.undo(edit earlier) { line_up(earlier) }
+}
+
+fn change(make_change: fn(edit Setup)) {
+  var next = copy @swim.setup
+  @history.change(edit next, make_change)
+  line_up(next)
+}
+
+fn line_up(next: Setup) {
+  pause()
+  @swim = Swim(next)
 }
 
 pub fn play() {

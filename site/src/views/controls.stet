@@ -25,3 +25,15 @@ pub view SwimButtons() {
     </button>
   </div>
 }
+
+pub view OutfitButtons() {
+  <div class="buttons">
+    <button on.click={trial.deal()}><Hand text="Surprise me"/></button>
+    <button disabled={trial.swim.pieces.is_empty()} on.click={trial.undress()}>
+      <Hand text="Undress all"/>
+    </button>
+    <button disabled={not trial.can_undo} on.click={trial.undo_change()}>
+      <Hand text="Undo"/>
+    </button>
+  </div>
+}

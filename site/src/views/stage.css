@@ -10,3 +10,5 @@
 .ripples { fill: none; stroke: #3a83a8; stroke-width: 1.4; stroke-linecap: round; opacity: 0.6; }
 .hatching { fill: none; stroke: var(--ink); stroke-width: 1.1; opacity: 0.45; }
 .gauge { color: var(--red-ink); fill: none; stroke: currentColor; stroke-width: 1.6; }
+.piece { cursor: grab; }
+.crumpled { --pen: 1.1px; }

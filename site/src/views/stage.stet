@@ -3,6 +3,7 @@ import ../ink/ice
 import ../ink/point { Point }
 import ../ink/staging
 import ../rules/crack { Crack, Squeeze, squeeze_length }
+import ../state/dressing
 import ../state/trial
 import ./hand { Caption }
 import ./narwhal { Animal }
@@ -23,6 +24,9 @@ pub view Stage() {
     for piece in trial.swim.pieces {
       <g
         class="piece"
+        class.crumpled={piece.is_crumpled}
+        on.pointerdown={dressing.begin_drag(piece.item, event)}
+        on.click={if trial.is_at_start { dressing.choose(piece.item) }}
         data-form={piece.form.name}
         transform={staging.pose_of(piece, trial.swim).svg()}
       >

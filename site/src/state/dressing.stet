@@ -1,0 +1,58 @@
+// The item in the person's hand. It gets there by a drag, or by a click, a tap or a key.
+import page
+import extra/sortable/dragging
+import ../rules/setup { Narwhal }
+import ../rules/wardrobe { Item }
+import ./trial
+
+pub var held: Item? = none
+
+// The narwhal that a dragged item is over.
+pub var target: Narwhal? = none
+
+pub live drag = dragging.drag<Item>(
+  on.lift: pick_up(value),
+  on.follow: aim(),
+  on.drop: hand_to(@target),
+  on.cancel: let_go(),
+)
+
+pub fn begin_drag(item: Item, event: PointerEvent) { @drag.begin(item, event.handle) }
+
+// Choosing the item that's already in hand puts it down.
+pub fn choose(item: Item) {
+  if @held == item { let_go() } else { pick_up(item) }
+}
+
+// With none, the item goes back to the margin.
+pub fn hand_to(wearer: Narwhal?) {
+  item = @held else return
+  trial.give(item, wearer)
+  let_go()
+}
+
+pub fn let_go() {
+  @held = none
+  @target = none
+}
+
+task let_go_when_they_leave {
+  run while not trial.is_at_start
+
+  @drag.stop()
+  let_go()
+}
+
+// Narwhals are only dressed at the wide end.
+fn pick_up(item: Item) {
+  trial.wind_to(0)
+  @held = item
+  if @drag.is_lifted { aim() }
+}
+
+fn aim() {
+  pointer = page.Rect { x: @drag.pointer.x, y: @drag.pointer.y, width: 1.0, height: 1.0 }
+  @target = Narwhal.all.first_where(narwhal => {
+    page.rect("#lane-{narwhal.name}") is some(lane) and lane.overlaps(pointer)
+  })
+}

@@ -1,0 +1,81 @@
+import test_tabs { css, open_tab, wait }
+import ../visit { drag, wearer }
+
+with test_tabs
+
+test "a thing is dragged onto a narwhal, then to another, and then back to the margin" {
+  tab = open_tab("/")
+  drag(tab, "magnet", "#lane-dot")
+  expect wearer(tab, :magnet) == ["on Dot"]
+  expect tab.bounding_box(css("[data-form=magnet]")).overlaps(tab.bounding_box(css(".is-dot")))
+  drag(tab, css("[data-form=sombrero]"), "#lane-edmund")
+  expect wearer(tab, :sombrero) == ["on Edmund"]
+  drag(tab, css("[data-form=sombrero]"), "aside")
+  expect wearer(tab, :sombrero).is_empty() and tab.count(css("#stage .piece")) == 4
+}
+
+test "a drop that misses, or a drag that's called off, changes nothing" {
+  tab = open_tab("/")
+  before = tab.screen()
+  drag(tab, "magnet", "h1")
+  tab.hover("tutu")
+  tab.pointer_down()
+  tab.point_at(css("#stage"), 150.0, 0.0)
+  expect tab.texts(css(".aimed")) == ["Give to Edmund"]
+  tab.press("escape")
+  tab.pointer_up()
+
+  // The tutu shows its tooltip for as long as it has the focus.
+  tab.click(css("h1"))
+  wait(1s)
+  expect tab.screen() == before
+}
+
+test "a finger drags a thing too, unless it's interrupted" {
+  tab = open_tab("/")
+  is_interrupted = each(false, true)
+  tab.finger_down("squid", 40.0, 30.0)
+  wait(1s)
+  tab.finger_move(css("#stage"), 400.0, 0.0)
+  if is_interrupted { tab.cancel_touch() } else { tab.finger_up() }
+  expect wearer(tab, :squid).join("") == if is_interrupted { "" } else { "on Dot" }
+  expect tab.count(css(".dragged, .lane button")) == 0
+}
+
+test "the keyboard dresses a narwhal, and keeps its place in the margin" {
+  tab = open_tab("/")
+  tab.press_in("wig", "enter")
+  expect tab.is_focused("Give to Agnes")
+  tab.press("tab")
+  tab.press("enter")
+  expect wearer(tab, :wig) == ["on Bjorn"] and tab.is_focused("wig")
+  tab.press("enter")
+  tab.press("escape")
+  expect tab.count(css(".lane button")) == 0 and tab.is_focused("wig")
+  tab.click("wig")
+  tab.click("Back to the margin")
+  expect wearer(tab, :wig).is_empty()
+}
+
+test "picking something up calls the line back, and swimming puts it down" {
+  tab = open_tab("/")
+  tab.click("Let them swim!")
+  wait(1s)
+  tab.click("carrot")
+  expect tab.count(css(".lane button")) == 5
+  tab.click("Let them swim!")
+  wait(1s)
+  expect tab.count(css(".lane button")) == 0
+}
+
+test "dealing and undressing can be undone" {
+  tab = open_tab("/")
+  tab.click("Surprise me")
+  expect tab.count(css("#stage .piece")) == 10
+  tab.click("Undress all")
+  expect tab.count(css("#stage .piece")) == 0
+  tab.click("Undo")
+  expect tab.count(css("#stage .piece")) == 10
+  tab.click("Undo")
+  expect wearer(tab, :kettle) == ["on Bjorn"] and tab.is_disabled("Undo")
+}

@@ -1,0 +1,16 @@
+// Steps and questions that the page tests share.
+import test_tabs { BrowserTab, css }
+import ./rules/wardrobe { Item }
+
+pub fn drag(tab: BrowserTab, target: Str, to_selector: Str) {
+  box = tab.bounding_box(css(to_selector))
+  tab.hover(target)
+  tab.pointer_down()
+  tab.point_at(css("body"), box.x + box.width / 2.0, box.y + min(box.height / 2.0, 200.0))
+  tab.pointer_up()
+}
+
+// What the margin says about who has the item.
+pub fn wearer(tab: BrowserTab, item: Item) -> List<Text> {
+  tab.texts(css("#shelf-{item.name} .wearer"))
+}
