@@ -3,6 +3,7 @@ import ./state/dressing
 import ./views/controls
 import ./views/hand { Hand }
 import ./views/margin
+import ./views/roster { Roster }
 import ./views/stage { Stage }
 
 view Page() {
@@ -20,6 +21,7 @@ view Page() {
       <div class="toolbar"><controls.SwimButtons/><controls.OutfitButtons/></div>
       <div class="experiment">
         <div class="frame"><Stage/></div>
+        <Roster/>
         <margin.Lanes/>
       </div>
     </main>

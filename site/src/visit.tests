@@ -14,3 +14,5 @@ pub fn drag(tab: BrowserTab, target: Str, to_selector: Str) {
 pub fn wearer(tab: BrowserTab, item: Item) -> List<Text> {
   tab.texts(css("#shelf-{item.name} .wearer"))
 }
+
+pub fn cards(tab: BrowserTab) -> List<Text> { tab.texts(css(".name-card")) }

@@ -2,7 +2,7 @@
 import extra/undo
 import ../rules/crack { Crack }
 import ../rules/piece { Distance, finish }
-import ../rules/setup { Narwhal, Setup }
+import ../rules/setup { Narwhal, Rank, Setup }
 import ../rules/swim { Swim }
 import ../rules/wardrobe { Item }
 
@@ -32,6 +32,8 @@ fn first_setup() -> Setup {
 }
 
 pub fn give(item: Item, wearer: Narwhal?) { change(next => next.give(item, wearer)) }
+
+pub fn move(narwhal: Narwhal, to: Rank) { change(next => next.move(narwhal, to)) }
 
 pub fn undress() { change(next => next.undress()) }
 

@@ -1,0 +1,17 @@
+.roster { margin: 0.4rem var(--ahead-of-line) 0 var(--behind-line); }
+.roster :global(ul) { display: grid; grid-template-columns: repeat(5, minmax(0, 1fr)); gap: 0.5rem; }
+
+.roster :global(li) {
+  align-items: start;
+  gap: 0;
+  min-height: 4.6rem;
+  padding: 0.25rem 0.2rem 0.25rem 0.5rem;
+  border: 1px solid var(--pencil);
+  border-radius: var(--freehand);
+  color: inherit;
+  background: #f6ecd0;
+}
+
+.name-card { display: grid; flex: 1; text-align: left; }
+strong { --nib: 2.1; font-size: 1.25rem; line-height: 1.2; }
+small { color: inherit; font-size: 0.95rem; line-height: 1; }

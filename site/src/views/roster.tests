@@ -1,0 +1,36 @@
+import test_tabs { css, open_tab, wait }
+import ../visit { cards }
+
+with test_tabs
+
+test "the cards say who has what, before a swim and after it" {
+  tab = open_tab("/")
+  expect cards(tab) == [
+    "Agnes sombrero",
+    "Bjorn hot kettle",
+    "Clive tutu, rubber glove",
+    "Dot nothing on",
+    "Edmund nothing on",
+  ]
+  tab.click("To the end")
+  expect cards(tab) == [
+    "Agnes nothing on",
+    "Bjorn nothing on",
+    "Clive nothing on",
+    "Dot nothing on",
+    "Edmund tutu, sombrero, inflated glove, hot kettle",
+  ]
+}
+
+test "dragging a card moves its narwhal, outfit and all" {
+  tab = open_tab("/")
+  tab.hover(css("strong", text: "Agnes"))
+  tab.pointer_down()
+  tab.point_at(css(".roster"), 20.0, 30.0)
+  tab.pointer_up()
+  wait(1s)
+  expect cards(tab)[0] == "Bjorn hot kettle" and cards(tab)[4] == "Agnes sombrero"
+  agnes = tab.bounding_box(css("#stage .is-agnes"))
+  expect agnes.x < tab.bounding_box(css("#stage .is-edmund")).x
+  expect agnes.overlaps(tab.bounding_box(css("#stage [data-form=sombrero]")))
+}
