@@ -5,6 +5,7 @@ import ./views/hand { Hand }
 import ./views/margin
 import ./views/roster { Roster }
 import ./views/stage { Stage }
+import ./views/survey { Survey }
 
 view Page() {
   <div
@@ -19,6 +20,7 @@ view Page() {
         <p><Hand text="Field notes on some entirely natural behavior"/></p>
       </header>
       <div class="toolbar"><controls.SwimButtons/><controls.OutfitButtons/></div>
+      <Survey/>
       <div class="experiment">
         <div class="frame"><Stage/></div>
         <Roster/>

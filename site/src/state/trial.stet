@@ -2,7 +2,7 @@
 import extra/undo
 import ../rules/crack { Crack }
 import ../rules/piece { Distance, finish }
-import ../rules/setup { Narwhal, Rank, Setup }
+import ../rules/setup { Narwhal, Rank, Seed, Setup, max_seed }
 import ../rules/swim { Swim }
 import ../rules/wardrobe { Item }
 
@@ -40,6 +40,12 @@ pub fn undress() { change(next => next.undress()) }
 pub fn deal() {
   luck = Random.below(1_000_000)
   change(next => next.deal(luck))
+}
+
+pub fn choose_crack(number: Seed) { change(next => next.seed = number) }
+
+pub fn find_another_crack() {
+  choose_crack(1 + (@seed + Random.below(max_seed - 1)) % max_seed)
 }
 
 pub fn undo_change() {

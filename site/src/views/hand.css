@@ -40,3 +40,5 @@ svg {
   stroke-linecap: round;
   stroke-linejoin: round;
 }
+
+.plain-text { fill: transparent; text-anchor: middle; }

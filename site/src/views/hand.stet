@@ -37,6 +37,7 @@ pub view Caption(text: Str, at: Point, size: F64 = 1.0, ...g) {
   live writing = lettering.write(text)
 
   <g transform="translate({at.svg()}) scale({size})" ...>
+    <text class="plain-text">{text}</text>
     <g class="caption">
       <path d={@writing.path} transform="translate({-@writing.width / 2.0} 6)"/>
     </g>
