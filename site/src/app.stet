@@ -1,3 +1,5 @@
+import site
+import widgets/toasts
 import widgets/tooltips
 import ./state/dressing
 import ./views/controls
@@ -6,6 +8,8 @@ import ./views/margin
 import ./views/roster { Roster }
 import ./views/stage { Stage }
 import ./views/survey { Survey }
+
+const config = site.Config { base: "./" }
 
 view Page() {
   <div
@@ -29,5 +33,6 @@ view Page() {
     </main>
     <margin.DraggedItem/>
     <tooltips.Tooltips/>
+    <toasts.ToastList/>
   </div>
 }

@@ -1,4 +1,5 @@
 import test_tabs { BrowserTab, css, open_tab, wait }
+import ./visit { cards }
 
 with test_tabs
 
@@ -27,4 +28,33 @@ test "the line waits, swims, holds still, and carries on to the end" {
   expect tab.count(css("#stage [data-form=inflated_glove]")) == 1
   tab.click("Swim again")
   expect tab.count(css("#stage [data-form=glove]")) == 1
+}
+
+test "a copied link gives a friend the same outfits, and the same result" {
+  tab = open_tab("/")
+  tab.click("Surprise me")
+  tab.click("Another crack")
+  tab.click("Copy link")
+  (_, some(query)) = (tab.copied() else "").cut('?') else panic("the link has no query")
+  friend = open_tab("/?{query}", browser: "friend")
+  expect cards(friend) == cards(tab) and friend.value("Crack no.") == tab.value("Crack no.")
+  tab.click("To the end")
+  friend.set_frame_rate(7)
+  friend.click("Let them swim!")
+  wait(25s)
+  expect cards(friend) == cards(tab)
+}
+
+test "the outfits survive a reload" {
+  tab = open_tab("/")
+  tab.click("Surprise me")
+  before = cards(tab)
+  tab.reload()
+  expect cards(tab) == before
+}
+
+test "a damaged link says so, and opens the usual page" {
+  tab = open_tab("/?trial=153-abc")
+  expect tab.is_visible("That link is damaged, so here are the usual outfits.")
+  expect cards(tab)[0] == "Agnes sombrero"
 }

@@ -1,5 +1,8 @@
 // The swim that's on the page, and the controls that play it.
+import router
 import extra/undo
+import widgets/toasts
+import ../rules/code
 import ../rules/crack { Crack }
 import ../rules/piece { Distance, finish }
 import ../rules/setup { Narwhal, Rank, Seed, Setup, max_seed }
@@ -10,7 +13,7 @@ import ../rules/wardrobe { Item }
 const cruising_speed = 170.0
 const slowest_speed = 45.0
 
-pub var swim = Swim(first_setup())
+pub var swim = Swim(linked_setup() else first_setup())
 pub var is_playing = false
 var history = undo.History<Setup>.new()
 
@@ -20,6 +23,14 @@ pub live crack = Crack(@seed)
 pub live is_at_start = @swim.swum == 0
 pub live is_over = @swim.is_over()
 pub live can_undo = @history.can_undo()
+
+fn linked_setup() -> Setup? { code.decode(try router.query("trial")) }
+
+task report_damaged_link {
+  if router.query("trial") is not none and linked_setup() is none {
+    toasts.show("That link is damaged, so here are the usual outfits.", kind: :warning)
+  }
+}
 
 // A few things are on already, to show where things go.
 fn first_setup() -> Setup {
@@ -56,12 +67,13 @@ pub fn undo_change() {
 fn change(make_change: fn(edit Setup)) {
   var next = copy @swim.setup
   @history.change(edit next, make_change)
-  line_up(next)
+  if next != @swim.setup { line_up(next) }
 }
 
 fn line_up(next: Setup) {
   pause()
   @swim = Swim(next)
+  router.replace("?trial={code.encode(next)}")
 }
 
 pub fn play() {

@@ -1,3 +1,6 @@
+import browser
+import widgets/toasts
+import ../rules/code
 import ../rules/piece { finish }
 import ../state/trial
 import ./hand { Hand }
@@ -35,5 +38,15 @@ pub view OutfitButtons() {
     <button disabled={not trial.can_undo} on.click={trial.undo_change()}>
       <Hand text="Undo"/>
     </button>
+    <button on.click={await copy_link()}><Hand text="Copy link"/></button>
   </div>
+}
+
+fn copy_link() {
+  link = "{window.origin}{window.location.pathname}?trial={code.encode(trial.setup)}"
+  if await Clipboard.write(link) {
+    toasts.show("Copied. Anyone who opens it can replicate your findings.")
+  } else {
+    toasts.show("This browser wouldn't copy it. The address bar has the same link.", kind: :warning)
+  }
 }
