@@ -41,4 +41,5 @@ svg {
   stroke-linejoin: round;
 }
 
-.plain-text { fill: transparent; text-anchor: middle; }
+.plain-text { fill: transparent; stroke: none; text-anchor: middle; }
+.halo { stroke: #fdfcf6; stroke-width: 5; }

@@ -39,7 +39,10 @@ pub view Caption(text: Str, at: Point, size: F64 = 1.0, ...g) {
   <g transform="translate({at.svg()}) scale({size})" ...>
     <text class="plain-text">{text}</text>
     <g class="caption">
-      <path d={@writing.path} transform="translate({-@writing.width / 2.0} 6)"/>
+      <g transform="translate({-@writing.width / 2.0} 6)">
+        <path class="halo" d={@writing.path}/>
+        <path d={@writing.path}/>
+      </g>
     </g>
   </g>
 }

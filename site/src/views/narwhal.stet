@@ -1,9 +1,10 @@
 // A narwhal, with its forehead at the origin. No part of it is as wide as the tightest squeeze.
+import ../ink/acting { Mood }
 import ../rules/piece { tusk_length }
 import ../rules/setup { Narwhal }
 
-pub view Animal(narwhal: Narwhal) {
-  <g class="narwhal is-{narwhal.name}">
+pub view Animal(narwhal: Narwhal, mood: Mood) {
+  <g class="narwhal is-{narwhal.name}" data-mood={mood.name}>
     <Tusk/>
     <g transform="translate(-92 0)">
       <path
@@ -24,7 +25,7 @@ pub view Animal(narwhal: Narwhal) {
       <path class="inked skin flipper" d="M4 0C2 10-6 16-16 16C-15 9-12 3-8-1"/>
     </g>
     <ellipse class="cheek" cx="-29" cy="3" rx="5" ry="3.5"/>
-    <Face/>
+    <Face mood={mood}/>
     <Feature narwhal={narwhal}/>
   </g>
 }
@@ -38,9 +39,28 @@ view Tusk() {
   }
 }
 
-view Face() {
-  <circle class="pupil" cx="-21" cy="-6" r="3"/>
-  <path class="inked" fill="none" d="M0 9Q-10 14-19 8"/>
+view Face(mood: Mood) {
+  match mood {
+    :calm => {
+      <circle class="pupil" cx="-21" cy="-6" r="3"/>
+      <path class="inked" fill="none" d="M0 9Q-10 14-19 8"/>
+    }
+    :startled => {
+      <circle class="inked" fill="white" cx="-21" cy="-6" r="6.5"/>
+      <circle class="pupil" cx="-20" cy="-6" r="1.8"/>
+      <ellipse class="pupil" cx="-10" cy="14" rx="3.5" ry="5"/>
+    }
+    :smug => {
+      <path class="inked" fill="white" d="M-27-7h12a6 5.5 0 0 1-12 0"/>
+      <path class="pupil" d="M-22-7h6a3 3.5 0 0 1-6 0"/>
+      <path class="inked" fill="none" d="M-29-14q6-8 14-2"/>
+      <path class="inked" fill="white" d="M0 10Q-14 13-25 5Q-18 23-3 16Z"/>
+    }
+    :glum => {
+      <circle class="pupil" cx="-21" cy="-4" r="2.6"/>
+      <path class="inked" fill="none" d="M-27-6l10-4M0 10Q-9 7-17 14"/>
+    }
+  }
 }
 
 // What tells the five apart.

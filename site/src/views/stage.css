@@ -12,3 +12,4 @@
 .gauge { color: var(--red-ink); fill: none; stroke: currentColor; stroke-width: 1.6; }
 .piece { cursor: grab; }
 .crumpled { --pen: 1.1px; }
+.noise { pointer-events: none; }

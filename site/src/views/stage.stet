@@ -1,4 +1,5 @@
 // The main picture: the narwhals, their things, and the stretch of ice that they're in.
+import ../ink/acting
 import ../ink/ice
 import ../ink/point { Point }
 import ../ink/staging
@@ -7,6 +8,7 @@ import ../state/dressing
 import ../state/trial
 import ./hand { Caption }
 import ./narwhal { Animal }
+import ./scenery
 import ./thing { Thing }
 
 pub view Stage() {
@@ -17,9 +19,15 @@ pub view Stage() {
     role="img"
     aria-label="Five narwhals in a crack in the ice"
   >
-    <g class="ice" transform="translate({-trial.swim.swum} 0)"><Ice crack={trial.crack}/></g>
+    <g class="ice" transform="translate({-trial.swim.swum} 0)">
+      <Ice crack={trial.crack}/>
+      <scenery.Scenery/>
+      if dressing.held is none { <scenery.Instructions/> }
+    </g>
     for rank, narwhal in trial.setup.line key narwhal {
-      <g transform="translate({staging.forehead(rank).svg()})"><Animal narwhal={narwhal}/></g>
+      <g transform="translate({staging.forehead(rank).svg()})">
+        <Animal narwhal={narwhal} mood={acting.mood_of(rank, trial.swim)}/>
+      </g>
     }
     for piece in trial.swim.pieces {
       <g
@@ -32,6 +40,9 @@ pub view Stage() {
       >
         <Thing form={piece.form} is_crumpled={piece.is_crumpled}/>
       </g>
+    }
+    for noise in acting.noises(trial.swim) {
+      <Caption class="noise" text={noise.word} at={noise.at} size={1.5} opacity={noise.opacity}/>
     }
   </svg>
 }

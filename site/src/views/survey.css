@@ -1,6 +1,6 @@
-.survey { display: flex; align-items: center; gap: 0.75rem; margin-top: 0.6rem; }
+.survey { display: flex; align-items: center; gap: 0.75rem; margin-bottom: 0.5rem; }
 .buttons { flex: 0 0 8.6rem; gap: 0.2rem; }
-.buttons button { flex: 1; }
+.buttons button { flex: 1; min-height: 0; padding-block: 0.1rem; }
 label { display: flex; align-items: center; gap: 0.2rem; color: inherit; font-size: 1.05rem; white-space: nowrap; }
 
 label input {
