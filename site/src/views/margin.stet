@@ -30,7 +30,9 @@ view Shelf(item: Item) {
   >
     <Thumbnail form={item.form}/>
     <Hand text={item.form.label}/>
-    if @wearer is some(wearer) { <span class="wearer"><Hand text="on {wearer.label}"/></span> }
+    if @wearer is some(wearer) {
+      <span class="wearer"><Hand text="for {wearer.label}"/></span>
+    }
   </button>
 }
 

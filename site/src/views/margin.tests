@@ -6,10 +6,10 @@ with test_tabs
 test "a thing is dragged onto a narwhal, then to another, and then back to the margin" {
   tab = open_tab("/")
   drag(tab, "magnet", "#lane-dot")
-  expect wearer(tab, :magnet) == ["on Dot"]
+  expect wearer(tab, :magnet) == ["for Dot"]
   expect tab.bounding_box(css("[data-form=magnet]")).overlaps(tab.bounding_box(css(".is-dot")))
   drag(tab, css("[data-form=sombrero]"), "#lane-edmund")
-  expect wearer(tab, :sombrero) == ["on Edmund"]
+  expect wearer(tab, :sombrero) == ["for Edmund"]
   drag(tab, css("[data-form=sombrero]"), "aside")
   expect wearer(tab, :sombrero).is_empty() and tab.count(css("#stage .piece")) == 4
 }
@@ -38,7 +38,7 @@ test "a finger drags a thing too, unless it's interrupted" {
   wait(1s)
   tab.finger_move(css("#stage"), 400.0, 0.0)
   if is_interrupted { tab.cancel_touch() } else { tab.finger_up() }
-  expect wearer(tab, :squid).join("") == if is_interrupted { "" } else { "on Dot" }
+  expect wearer(tab, :squid).join("") == if is_interrupted { "" } else { "for Dot" }
   expect tab.count(css(".dragged, .lane button")) == 0
 }
 
@@ -48,7 +48,7 @@ test "the keyboard dresses a narwhal, and keeps its place in the margin" {
   expect tab.is_focused("Give to Agnes")
   tab.press("tab")
   tab.press("enter")
-  expect wearer(tab, :wig) == ["on Bjorn"] and tab.is_focused("wig")
+  expect wearer(tab, :wig) == ["for Bjorn"] and tab.is_focused("wig")
   tab.press("enter")
   tab.press("escape")
   expect tab.count(css(".lane button")) == 0 and tab.is_focused("wig")
@@ -59,6 +59,7 @@ test "the keyboard dresses a narwhal, and keeps its place in the margin" {
 
 test "picking something up calls the line back, and swimming puts it down" {
   tab = open_tab("/")
+  tab.set_frame_rate(5)
   tab.click("Let them swim!")
   wait(1s)
   tab.click("carrot")
@@ -77,5 +78,5 @@ test "dealing and undressing can be undone" {
   tab.click("Undo")
   expect tab.count(css("#stage .piece")) == 10
   tab.click("Undo")
-  expect wearer(tab, :kettle) == ["on Bjorn"] and tab.is_disabled("Undo")
+  expect wearer(tab, :kettle) == ["for Bjorn"] and tab.is_disabled("Undo")
 }

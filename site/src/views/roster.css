@@ -4,7 +4,6 @@
 .roster :global(li) {
   align-items: start;
   gap: 0;
-  min-height: 4.6rem;
   padding: 0.25rem 0.2rem 0.25rem 0.5rem;
   border: 1px solid var(--pencil);
   border-radius: var(--freehand);
@@ -14,4 +13,5 @@
 
 .name-card { display: grid; flex: 1; text-align: left; }
 strong { --nib: 2.1; font-size: 1.25rem; line-height: 1.2; }
-small { color: inherit; font-size: 0.95rem; line-height: 1; }
+.load { display: flex; flex-wrap: wrap; gap: 0.15rem; min-height: 1.5rem; margin-right: -1.6rem; color: var(--pencil); }
+.load :global(.thumbnail) { --pen: 0.7px; display: block; width: 1.5rem; height: 1.5rem; }

@@ -4,6 +4,7 @@ import extra/sortable { Sortable }
 import ../rules/setup { Narwhal }
 import ../state/trial
 import ./hand { Hand }
+import ./thing { Thumbnail }
 
 pub view Roster() {
   // The leader is on the right, so that's where the list begins.
@@ -22,13 +23,16 @@ pub view Roster() {
 }
 
 view Card(narwhal: Narwhal) {
-  live labels =
-    trial.swim.load_of(trial.setup.rank_of(narwhal)).map(piece => piece.form.label).join(", ")
+  live forms = trial.swim.load_of(trial.setup.rank_of(narwhal)).map(piece => piece.form)
 
   <div class="name-card" dir="ltr">
     <strong><Hand text={narwhal.label}/></strong>
-    <small>
-      <Hand text={if @labels.is_empty() { "nothing on" } else { @labels }}/>
-    </small>
+    <div class="load">
+      if @forms.is_empty() { <Hand text="nothing on"/> }
+      <span class="sr-only">{@forms.map(form => form.label).join(", ")}</span>
+      for form in @forms {
+        <span data-tip={form.label}><Thumbnail form={form}/></span>
+      }
+    </div>
   </div>
 }

@@ -29,7 +29,8 @@ pub view Stage() {
         <Animal narwhal={narwhal} mood={acting.mood_of(rank, trial.swim)}/>
       </g>
     }
-    for piece in trial.swim.pieces {
+    // Narrow things go on top, so that they aren't lost behind wide ones.
+    for piece in trial.swim.pieces.sorted_by(it => -it.full_width) {
       <g
         class="piece"
         class.crumpled={piece.is_crumpled}
