@@ -121,3 +121,20 @@ main > header p { color: var(--pencil); }
   border: 1.5px solid;
   border-radius: var(--freehand);
 }
+
+.notes {
+  display: grid;
+  grid-template-columns: repeat(auto-fit, minmax(17rem, 1fr));
+  gap: 1.25rem 1.75rem;
+  margin-top: 0.8rem;
+  font-size: 1.1rem;
+  line-height: 1.25;
+}
+
+.notes h2 {
+  width: fit-content;
+  margin-bottom: 0.4rem;
+  border-bottom: 1.5px solid;
+  border-radius: 0 0 60% 10% / 0 0 4px 2px;
+  line-height: 1.15;
+}

@@ -5,6 +5,7 @@ import ./state/dressing
 import ./views/controls
 import ./views/hand { Hand }
 import ./views/margin
+import ./views/notes
 import ./views/roster { Roster }
 import ./views/stage { Stage }
 import ./views/survey { Survey }
@@ -29,6 +30,9 @@ view Page() {
         <div class="frame"><Stage/></div>
         <Roster/>
         <margin.Lanes/>
+      </div>
+      <div class="notes">
+        <notes.Observations/>
       </div>
     </main>
     <margin.DraggedItem/>
