@@ -32,6 +32,7 @@ view Page() {
         <margin.Lanes/>
       </div>
       <div class="notes">
+        <notes.Theories/>
         <notes.Observations/>
       </div>
     </main>

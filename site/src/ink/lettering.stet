@@ -7,6 +7,9 @@ const letter_gap = 2.9
 const word_gap = 6.0
 const slant = 0.16
 
+// This stands in for a letter that the alphabet lacks, as saved notes might have.
+const scribble = "0,2 2,8 3,1 5,8 7,2"
+
 // The word stands on y = 0, and begins at x = 0.
 pub data Word { path: Text, width: F64 }
 
@@ -28,7 +31,7 @@ pub fn write(word: Str) -> Word {
       continue
     }
 
-    strokes = alphabet.strokes_of(letter) else panic("the alphabet lacks a letter")
+    strokes = alphabet.strokes_of(letter) else scribble
     size = 0.95 + 0.12 * hand.float()
     lift = 1.1 * (hand.float() - 0.5)
     var right = left

@@ -8,6 +8,7 @@ import ../rules/piece { Distance, finish }
 import ../rules/setup { Narwhal, Rank, Seed, Setup, max_seed }
 import ../rules/swim { Swim }
 import ../rules/wardrobe { Item }
+import ./notebook
 
 // In centimeters a second.
 const cruising_speed = 170.0
@@ -15,6 +16,7 @@ const slowest_speed = 45.0
 
 pub var swim = Swim(linked_setup() else first_setup())
 pub var is_playing = false
+var is_written_up = false
 var history = undo.History<Setup>.new()
 
 pub live setup = @swim.setup
@@ -73,11 +75,12 @@ fn change(make_change: fn(edit Setup)) {
 fn line_up(next: Setup) {
   pause()
   @swim = Swim(next)
+  @is_written_up = false
   router.replace("?trial={code.encode(next)}")
 }
 
 pub fn play() {
-  if @is_over { @swim.seek(0) }
+  if @is_over { go_to(0) }
   @is_playing = true
 }
 
@@ -85,7 +88,17 @@ pub fn pause() { @is_playing = false }
 
 pub fn wind_to(distance: Distance) {
   pause()
+  go_to(distance)
+}
+
+// A swim is written up once, however often its ending is watched, until it goes back to the start.
+fn go_to(distance: Distance) {
   @swim.seek(distance)
+  if distance == 0 { @is_written_up = false }
+  if @swim.is_over() and not @is_written_up {
+    @is_written_up = true
+    notebook.explain(@swim)
+  }
 }
 
 task keep_swimming {
@@ -99,7 +112,7 @@ task keep_swimming {
     // A hidden tab gets no frames, so a long gap counts as a short one.
     distance += speed_at(distance) * min(now - last_frame, 250.0) / 1000.0
     last_frame = now
-    @swim.seek(distance.to_int_clamped(0, finish))
+    go_to(distance.to_int_clamped(0, finish))
   }
 
   pause()

@@ -1,5 +1,7 @@
 // The scientist's notes, below the picture.
 import ../notes/observations
+import ../notes/theories { Theory }
+import ../state/notebook
 import ../state/trial
 import ./hand { Hand }
 
@@ -32,4 +34,40 @@ pub view Observations() {
       }
     </ol>
   </section>
+}
+
+pub view Theories() {
+  <section class="theories">
+    <h2><Hand text="Theories"/></h2>
+    <ol aria-live="polite">
+      for index, theory in notebook.all_theories {
+        <Entry theory={theory} is_crossed_out={index > 0}/>
+      }
+      <Entry theory={first_hunch} is_crossed_out={not notebook.all_theories.is_empty()}/>
+    </ol>
+  </section>
+}
+
+const first_hunch = Theory {
+  number: 0,
+  trial: "",
+  idea: "A narwhal will keep whatever it is given.",
+  evidence: "This should be a short study.",
+}
+
+view Entry(theory: Theory, is_crossed_out: Bool) {
+  <li class={if is_crossed_out { "crossed-out" } else { "standing" }}>
+    if is_crossed_out { <span class="sr-only">"Crossed out:"</span> }
+    <p class="idea">
+      <Hand text="{theory.number}. {theory.idea}" is_fresh is_crossed_out={is_crossed_out}/>
+    </p>
+    if not is_crossed_out {
+      <p><Hand text={theory.evidence} is_fresh/></p>
+      if theory.replications > 0 {
+        <p class="excuse">
+          <Hand text="Same result {theory.replications + 1} times running. Science!" is_fresh/>
+        </p>
+      }
+    }
+  </li>
 }

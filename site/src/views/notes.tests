@@ -17,3 +17,41 @@ test "observations are made as things happen, with the newest first" {
     first,
   ]
 }
+
+test "a new trial crosses out the last theory, and the same trial confirms it" {
+  tab = open_tab("/")
+  expect tab.count(css(".strike")) == 0
+  tab.click("To the end")
+  larder = "1. The narwhal at the back is the pod's larder."
+  expect tab.texts(css(".standing p"))
+    == [larder, "Edmund came out last, with 4 things and a smirk."]
+
+  // Looking at the last stretch again isn't another trial.
+  tab.type("Distance swum", "3000")
+  tab.click("To the end")
+  tab.click("Swim again")
+  tab.click("To the end")
+  expect tab.is_visible("Same result 2 times running. Science!")
+
+  tab.click("Undress all")
+  tab.click("To the end")
+  tab.reload()
+  expect tab.texts(css(".standing .idea")) == ["2. They know when they are being watched."]
+  expect tab.texts(css(".crossed-out .idea"))
+    == [larder, "0. A narwhal will keep whatever it is given."]
+  expect tab.count(css(".strike")) == 19
+}
+
+test "a swim that's abandoned proves nothing" {
+  tab = open_tab("/")
+  tab.type("Distance swum", "3000")
+  tab.click("Surprise me")
+  expect tab.count(css(".theories li")) == 1
+}
+
+test "a theory is still written when the browser has no room to save it" {
+  tab = open_tab("/")
+  tab.set_storage_full(true)
+  tab.click("To the end")
+  expect tab.count(css(".theories li")) == 2
+}

@@ -1,0 +1,48 @@
+// The scientist's theories. Only the newest stands, and the rest are crossed out.
+import json { Json }
+import ../rules/code
+import ../rules/swim { Swim }
+import ./findings
+
+const most_kept = 7
+
+// `trial` is the code of the setup that it explains.
+pub data Theory { key number: Int, trial: Text, idea: Text, evidence: Text, replications: Int = 0 }
+pub Theory is Json
+
+pub type Theories { pub readonly newest_first: List<Theory> = [] }
+pub Theories is Json
+
+pub fn Theories.new() -> Theories { Theories {} }
+
+// Running the same trial again gives the same result, which confirms the theory.
+pub fn Theories.explain(edit self, swim: Swim) {
+  trial = code.encode(swim.setup)
+  if @newest_first.first()?.trial == trial {
+    @newest_first[0].replications += 1
+    return
+  }
+
+  written = @newest_first.first()?.number else 0
+  (idea, evidence) = @fresh_idea(swim, written)
+  @newest_first.insert(0, Theory { number: written + 1, trial, idea, evidence })
+  @newest_first.truncate(most_kept)
+}
+
+// Prefers an idea that isn't on the page, or else the one that was crossed out longest ago. After
+// that it prefers a change of subject, and then the most interesting finding.
+fn Theories.fresh_idea(self, swim: Swim, written: Int) -> (Text, Text) {
+  used = @newest_first.map(theory => theory.idea)
+  subjects = findings.of(swim).sorted_by(finding => finding.ideas.any(idea => used.first() == idea))
+  var choices = List<(Text, Text)>()
+  for finding in subjects {
+    for index in 0..finding.ideas.size {
+      choices.push(
+        (finding.ideas[(written + index).floor_mod(finding.ideas.size)], copy finding.evidence)
+      )
+    }
+  }
+
+  choices.min_by(((idea, _)) => -(used.find(idea) else most_kept))
+    else panic("there's always a finding")
+}

@@ -1,0 +1,39 @@
+import ../ink/lettering
+import ../rules/samples { dealt, dressed, finished }
+import ../rules/setup { Narwhal }
+import ../rules/wardrobe { Item }
+
+test "the evidence is what happened" {
+  swim = finished(dressed([
+    (:tutu, :edmund), (:life_ring, :edmund), (:magnet, :agnes), (:battery, :bjorn),
+  ]))
+  expect findings.of(swim).map(finding => finding.evidence) == [
+    "They left 2 things on the ice.",
+    "How else to explain the electromagnet?",
+    "I saw 1 theft. (The magnet is a coincidence.)",
+    "I counted 1 handover.",
+  ]
+}
+
+test "any result can be explained" (outfits: List<(Item, Narwhal)>) {
+  found = findings.of(finished(dressed(outfits)))
+  expect not found.is_empty()
+  expect found.all(finding => lettering.can_write(finding.evidence + finding.ideas.join("")))
+}
+
+test "no idea is on the page twice, and the oldest make room" {
+  var theories = Theories()
+  for luck in 1..=20 {
+    theories.explain(finished(dealt(153, luck)))
+    expect theories.newest_first[0].number == luck
+    expect Set.of(theories.newest_first.map(theory => theory.idea)).size == min(luck, 7)
+  }
+}
+
+test "even when ideas run out, a theory is never replaced by itself" {
+  var theories = Theories()
+  for seed in 1..=10 {
+    theories.explain(finished(dressed([], seed: seed)))
+    expect theories.newest_first.get(1)?.idea != theories.newest_first[0].idea
+  }
+}
