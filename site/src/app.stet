@@ -6,6 +6,7 @@ import ./views/controls
 import ./views/hand { Hand }
 import ./views/margin
 import ./views/notes
+import ./views/plate { Plate }
 import ./views/roster { Roster }
 import ./views/stage { Stage }
 import ./views/survey { Survey }
@@ -32,6 +33,7 @@ view Page() {
         <margin.Lanes/>
       </div>
       <div class="notes">
+        <Plate/>
         <notes.Theories/>
         <notes.Observations/>
       </div>

@@ -1,6 +1,13 @@
 // Steps and questions that the page tests share.
-import test_tabs { BrowserTab, css }
+import test_tabs { BrowserTab, css, open_tab }
+import ./rules/code
+import ./rules/samples { dressed }
+import ./rules/setup { Narwhal }
 import ./rules/wardrobe { Item }
+
+pub fn open_with(outfits: [(Item, Narwhal)]) -> BrowserTab {
+  open_tab("/?trial={code.encode(dressed(outfits))}")
+}
 
 pub fn drag(tab: BrowserTab, target: Str, to_selector: Str) {
   box = tab.bounding_box(css(to_selector))
