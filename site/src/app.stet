@@ -2,6 +2,7 @@ import site
 import widgets/toasts
 import widgets/tooltips
 import ./state/dressing
+import ./views/checklist { Checklist }
 import ./views/controls
 import ./views/hand { Hand }
 import ./views/margin
@@ -33,7 +34,7 @@ view Page() {
         <margin.Lanes/>
       </div>
       <div class="notes">
-        <Plate/>
+        <div><Plate/><Checklist/></div>
         <notes.Theories/>
         <notes.Observations/>
       </div>

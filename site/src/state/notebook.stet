@@ -1,10 +1,21 @@
 // What the scientist remembers from one visit to the next.
 import storage
 import ../notes/theories { Theories }
+import ../rules/reactions { Reaction }
 import ../rules/swim { Swim }
 
 live saved_theories = storage.slot("narwhal-theories", Theories())
+live saved_discoveries = storage.slot("narwhal-discoveries", List<Text>())
 
 pub live all_theories = @saved_theories.value.newest_first
+pub live discoveries = Reaction.all.filter(reaction => @saved_discoveries.value.has(reaction.name))
 
 pub fn explain(swim: Swim) { @saved_theories.change(it => it.explain(swim)) }
+
+pub fn look_for_discoveries(swim: Swim) {
+  for entry in swim.log {
+    if entry.event is :reacted(reaction, _) and not @discoveries.has(reaction) {
+      @saved_discoveries.change(it => it.push(reaction.name))
+    }
+  }
+}

@@ -94,6 +94,7 @@ pub fn wind_to(distance: Distance) {
 // A swim is written up once, however often its ending is watched, until it goes back to the start.
 fn go_to(distance: Distance) {
   @swim.seek(distance)
+  notebook.look_for_discoveries(@swim)
   if distance == 0 { @is_written_up = false }
   if @swim.is_over() and not @is_written_up {
     @is_written_up = true
