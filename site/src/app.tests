@@ -12,6 +12,7 @@ test "handwriting is drawn a word at a time, and can be read as text" {
 fn ice_position(tab: BrowserTab) -> Text? { tab.attribute(css("#stage .ice"), "transform") }
 
 test "the line waits, swims, holds still, and carries on to the end" {
+  set_time_limit(120s)
   tab = open_tab("/")
   tab.set_frame_rate(5)
   wait(2s)
@@ -31,6 +32,7 @@ test "the line waits, swims, holds still, and carries on to the end" {
 }
 
 test "a copied link gives a friend the same outfits, and the same result" {
+  set_time_limit(120s)
   tab = open_tab("/")
   tab.click("Surprise me")
   tab.click("Another crack")

@@ -15,7 +15,7 @@ svg {
 
 .strike {
   stroke: var(--red-ink);
-  stroke-width: 2;
+  stroke-width: 1.4;
   stroke-dasharray: 1;
 }
 

@@ -13,3 +13,4 @@
 .piece { cursor: grab; }
 .crumpled { --pen: 1.1px; }
 .noise { pointer-events: none; }
+.stranded { color: var(--red-ink); }

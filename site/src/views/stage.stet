@@ -42,6 +42,12 @@ pub view Stage() {
         <Thing form={piece.form} is_crumpled={piece.is_crumpled}/>
       </g>
     }
+    for piece in trial.swim.pieces {
+      if piece.is_stranded() and trial.is_over {
+        rest = staging.pose_of(piece, trial.swim).at
+        <Caption class="stranded" text="stranded" at={Point(rest.x, rest.y.sign() * 132.0)}/>
+      }
+    }
     for noise in acting.noises(trial.swim) {
       <Caption class="noise" text={noise.word} at={noise.at} size={1.5} opacity={noise.opacity}/>
     }

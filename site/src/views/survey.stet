@@ -42,7 +42,7 @@ pub view Survey() {
         aria-label="Distance swum"
         min="0"
         max="{finish}"
-        step="8"
+        step="4"
         value={@swum}
         on.input={trial.wind_to(value)}
       />
