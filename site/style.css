@@ -138,3 +138,31 @@ main > header p { color: var(--pencil); }
   border-radius: 0 0 60% 10% / 0 0 4px 2px;
   line-height: 1.15;
 }
+
+/* The picture is turned on end, and the lesser controls move below it. */
+@media (max-width: 820px) {
+  html { scroll-padding-bottom: 6rem; }
+  h1 { font-size: 1.9rem; }
+  main { display: flex; flex-direction: column; gap: 0.6rem; padding: 0.5rem 0.6rem 7rem; }
+  .toolbar { display: contents; }
+  main > header, .toolbar > :first-child, .experiment { order: -1; }
+  .buttons { gap: 0.35rem; }
+  .buttons button { flex: auto; padding-inline: 0.3rem; font-size: 0.95rem; }
+  .buttons button.go { min-width: 9rem; font-size: 1.15rem; }
+
+  .experiment {
+    --across: min(50vw, 17rem);
+    --along: calc(var(--across) * 1420 / 468);
+    --behind-line: calc(var(--along) * 0.011);
+    --ahead-of-line: calc(var(--along) * 0.102);
+    display: grid;
+    grid-template: var(--along) / var(--across) minmax(0, 17rem);
+    justify-content: center;
+    gap: 0.5rem;
+  }
+
+  .notes > div { display: contents; }
+  .notes .theories { order: -1; }
+  .notes .checklist { order: 1; }
+  .toasts { --toasts-inset: auto 1rem 6.5rem auto; }
+}

@@ -2,6 +2,7 @@ import site
 import widgets/toasts
 import widgets/tooltips
 import ./state/dressing
+import ./state/screen
 import ./views/checklist { Checklist }
 import ./views/controls
 import ./views/hand { Hand }
@@ -15,6 +16,13 @@ import ./views/survey { Survey }
 const config = site.Config { base: "./" }
 
 view Page() {
+  // A narrow picture has no room for the instructions.
+  live subtitle = if screen.is_narrow {
+    "Tap a thing below, and then a narwhal."
+  } else {
+    "Field notes on some entirely natural behavior"
+  }
+
   <div
     class="sheet light"
     on.keydown.escape={margin.put_down()}
@@ -24,7 +32,7 @@ view Page() {
     <main>
       <header>
         <h1><Hand text="Narwhals in Single File"/></h1>
-        <p><Hand text="Field notes on some entirely natural behavior"/></p>
+        <p><Hand text={@subtitle}/></p>
       </header>
       <div class="toolbar"><controls.SwimButtons/><controls.OutfitButtons/></div>
       <Survey/>
@@ -34,8 +42,8 @@ view Page() {
         <margin.Lanes/>
       </div>
       <div class="notes">
-        <div><Plate/><Checklist/></div>
-        <notes.Theories/>
+        <Plate/>
+        <div><notes.Theories/><Checklist/></div>
         <notes.Observations/>
       </div>
     </main>

@@ -60,3 +60,16 @@ test "a damaged link says so, and opens the usual page" {
   expect tab.is_visible("That link is damaged, so here are the usual outfits.")
   expect cards(tab)[0] == "Agnes sombrero"
 }
+
+test "on a phone, the line runs up the page, and is dressed by tapping" {
+  set_time_limit(120s)
+  tab = open_tab("/")
+  tab.resize(390, 844)
+  tab.tap("top hat")
+  tab.tap("Give to Dot")
+  expect cards(tab)[3] == "Dot top hat"
+  expect not tab.overflows_horizontally(css("html"))
+  dot = tab.bounding_box(css("#stage .is-dot"))
+  expect dot.y.is_near(tab.bounding_box(css("#lane-dot")).y, 5.0)
+  expect dot.y.is_near(tab.bounding_box(css(".roster li", showing: "Dot")).y, 10.0)
+}

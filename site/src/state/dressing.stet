@@ -51,8 +51,13 @@ fn pick_up(item: Item) {
 }
 
 fn aim() {
+  @target = Narwhal.all.first_where(narwhal => is_over("#lane-{narwhal.name}"))
+
+  // On a narrow screen, the margin may be covering a lane.
+  if is_over("#margin") { @target = none }
+}
+
+fn is_over(selector: Str) -> Bool {
   pointer = page.Rect { x: @drag.pointer.x, y: @drag.pointer.y, width: 1.0, height: 1.0 }
-  @target = Narwhal.all.first_where(narwhal => {
-    page.rect("#lane-{narwhal.name}") is some(lane) and lane.overlaps(pointer)
-  })
+  page.rect(selector) is some(box) and box.overlaps(pointer)
 }

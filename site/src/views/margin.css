@@ -80,3 +80,25 @@ h2 { text-align: center; }
 }
 
 .dragged :global(.thumbnail) { width: 6.5rem; max-width: none; height: 4.5rem; }
+
+@media (max-width: 820px) {
+  aside {
+    position: fixed;
+    z-index: 5;
+    inset: auto 0 0;
+    width: auto;
+    padding: 0;
+    border-top: 4px double #d9534a99;
+    border-right: 0;
+    background: var(--paper);
+  }
+
+  h2 { display: none; }
+  .shelves { display: flex; margin: 0; overflow-x: auto; }
+  .shelf { flex: 0 0 4.45rem; height: 4.6rem; font-size: 0.8rem; }
+  .shelf :global(.thumbnail) { width: 3.6rem; height: 2.4rem; }
+  .lanes { inset: var(--ahead-of-line) 0 var(--behind-line); flex-direction: column; }
+  .lane { padding: 0.1rem 0; }
+  .lane button { align-items: end; justify-content: end; padding: 0.5rem; }
+  .take-off { top: 0.4rem; right: 0; left: auto; }
+}

@@ -7,7 +7,7 @@ import ./hand { Hand }
 import ./thing { Thumbnail }
 
 pub view Margin() {
-  <aside aria-label="Wardrobe">
+  <aside id="margin" aria-label="Wardrobe">
     <h2><Hand text="Equipment"/></h2>
     <div class="shelves">
       for item in Item.all { <Shelf item={item}/> }

@@ -15,3 +15,9 @@
 strong { --nib: 2.1; font-size: 1.25rem; line-height: 1.2; }
 .load { display: flex; flex-wrap: wrap; gap: 0.15rem; min-height: 1.5rem; margin-right: -1.6rem; color: var(--pencil); }
 .load :global(.thumbnail) { --pen: 0.7px; display: block; width: 1.5rem; height: 1.5rem; }
+
+@media (max-width: 820px) {
+  .roster { margin: var(--ahead-of-line) 0 var(--behind-line); }
+  .roster :global(ul) { grid-template: repeat(5, 1fr) / minmax(0, 1fr); height: 100%; }
+  .load :global(.thumbnail) { width: 1.8rem; height: 1.8rem; }
+}

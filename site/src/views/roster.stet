@@ -2,6 +2,7 @@
 // line.
 import extra/sortable { Sortable }
 import ../rules/setup { Narwhal }
+import ../state/screen
 import ../state/trial
 import ./hand { Hand }
 import ./thing { Thumbnail }
@@ -14,7 +15,7 @@ pub view Roster() {
       id={narwhal => narwhal}
       name={narwhal => Text(narwhal.label)}
       label="The line, from its leader"
-      flow={:across}
+      flow={if screen.is_narrow { :down } else { :across }}
       on.move={trial.move(value.id, value.to.index)}
     >
       view row(narwhal) { <Card narwhal={narwhal}/> }

@@ -14,3 +14,19 @@
 .crumpled { --pen: 1.1px; }
 .noise { pointer-events: none; }
 .stranded { color: var(--red-ink); }
+
+@media (max-width: 820px) {
+  #stage {
+    position: absolute;
+    top: 50%;
+    left: 50%;
+    width: var(--along);
+    max-width: none;
+    translate: -50% -50%;
+    rotate: -90deg;
+  }
+
+  #stage, .crumpled { --pen: 0.9px; }
+  #stage :global(.caption) { rotate: 90deg; scale: 1.25; }
+  #stage .stranded :global(.caption) { rotate: none; }
+}

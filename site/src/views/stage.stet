@@ -5,6 +5,7 @@ import ../ink/point { Point }
 import ../ink/staging
 import ../rules/crack { Crack, Squeeze, squeeze_length }
 import ../state/dressing
+import ../state/screen
 import ../state/trial
 import ./hand { Caption }
 import ./narwhal { Animal }
@@ -21,8 +22,10 @@ pub view Stage() {
   >
     <g class="ice" transform="translate({-trial.swim.swum} 0)">
       <Ice crack={trial.crack}/>
-      <scenery.Scenery/>
-      if dressing.held is none { <scenery.Instructions/> }
+      if not screen.is_narrow {
+        <scenery.Scenery/>
+        if dressing.held is none { <scenery.Instructions/> }
+      }
     </g>
     for rank, narwhal in trial.setup.line key narwhal {
       <g transform="translate({staging.forehead(rank).svg()})">
@@ -65,9 +68,10 @@ view Ice(crack: Crack) {
 view Gauge(squeeze: Squeeze) {
   x = squeeze.x + squeeze_length / 2
   edge = squeeze.gap / 2
+  distance = if screen.is_narrow { 82 } else { 54 }
 
   <g class="gauge">
     <path d="M{x} {-edge - 38}v36m-5-9l5 9 5-9M{x} {edge + 38}v-36m-5 9l5-9 5 9"/>
-    <Caption text="{squeeze.gap} cm" at={Point(F64(x), F64(-edge - 54))}/>
+    <Caption text="{squeeze.gap} cm" at={Point(F64(x), F64(-edge - distance))}/>
   </g>
 }

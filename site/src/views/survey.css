@@ -40,3 +40,8 @@ label input {
 
 .map input::-webkit-slider-thumb { width: 30.3cqw; height: 7cqw; appearance: none; }
 .map input::-moz-range-thumb { width: 30.3cqw; height: 7cqw; }
+
+@media (max-width: 820px) {
+  .survey { flex-direction: column; align-items: stretch; }
+  .buttons { flex: none; gap: 1rem; }
+}
