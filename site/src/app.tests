@@ -73,3 +73,18 @@ test "on a phone, the line runs up the page, and is dressed by tapping" {
   expect dot.y.is_near(tab.bounding_box(css("#lane-dot")).y, 5.0)
   expect dot.y.is_near(tab.bounding_box(css(".roster li", showing: "Dot")).y, 10.0)
 }
+
+test "the notes follow the line as it has been rearranged" {
+  tab = open_tab("/?trial=153-edcba-e___a___________")
+  tab.click("To the end")
+  expect cards(tab)[4] == "Agnes sombrero" and tab.is_visible("A typical narwhal (Agnes)")
+  expect tab.is_visible("Edmund passes the sombrero to Dot.")
+  expect tab.is_visible("Agnes leaves the tutu on the ice.")
+}
+
+test "clicking about at random breaks nothing" {
+  set_time_limit(180s)
+  tab = open_tab("/")
+  tab.set_frame_rate(4)
+  tab.run_random_steps(60)
+}
