@@ -57,11 +57,12 @@ main {
 main > header {
   display: flex;
   flex-wrap: wrap;
-  align-items: baseline;
+  align-items: center;
   gap: 0 1.25rem;
 }
 
-main > header p { color: var(--pencil); }
+main > header p { flex: 1 1 0; color: var(--pencil); line-height: 1; }
+main > header .eureka { color: var(--red-ink); font-size: clamp(1rem, 1.7vw, 1.4rem); }
 
 /* Everything is drawn with one pen, however it's scaled. */
 .inked {
@@ -122,6 +123,14 @@ main > header p { color: var(--pencil); }
   border-radius: var(--freehand);
 }
 
+.toast, .floating-panel {
+  border: 1.5px solid;
+  border-radius: var(--freehand);
+  color: var(--ink);
+  background: #fff3bd;
+  font: italic 0.95rem Georgia, serif;
+}
+
 .notes {
   display: grid;
   grid-template-columns: repeat(auto-fit, minmax(17rem, 1fr));
@@ -144,6 +153,7 @@ main > header p { color: var(--pencil); }
   html { scroll-padding-bottom: 6rem; }
   h1 { font-size: 1.9rem; }
   main { display: flex; flex-direction: column; gap: 0.6rem; padding: 0.5rem 0.6rem 7rem; }
+  main > header p { flex-basis: 100%; }
   .toolbar { display: contents; }
   main > header, .toolbar > :first-child, .experiment { order: -1; }
   .buttons { gap: 0.35rem; }

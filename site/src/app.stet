@@ -2,7 +2,9 @@ import site
 import widgets/toasts
 import widgets/tooltips
 import ./state/dressing
+import ./state/notebook
 import ./state/screen
+import ./state/trial
 import ./views/checklist { Checklist }
 import ./views/controls
 import ./views/hand { Hand }
@@ -16,13 +18,6 @@ import ./views/survey { Survey }
 const config = site.Config { base: "./" }
 
 view Page() {
-  // A narrow picture has no room for the instructions.
-  live subtitle = if screen.is_narrow {
-    "Tap a thing below, and then a narwhal."
-  } else {
-    "Field notes on some entirely natural behavior"
-  }
-
   <div
     class="sheet light"
     on.keydown.escape={margin.put_down()}
@@ -30,10 +25,7 @@ view Page() {
   >
     <margin.Margin/>
     <main>
-      <header>
-        <h1><Hand text="Narwhals in Single File"/></h1>
-        <p><Hand text={@subtitle}/></p>
-      </header>
+      <Heading/>
       <div class="toolbar"><controls.SwimButtons/><controls.OutfitButtons/></div>
       <Survey/>
       <div class="experiment">
@@ -51,4 +43,18 @@ view Page() {
     <tooltips.Tooltips/>
     <toasts.ToastList/>
   </div>
+}
+
+// On a small screen the notes are out of sight, and the picture has no room for instructions.
+view Heading() {
+  <header>
+    <h1><Hand text="Narwhals in Single File"/></h1>
+    if trial.is_over and notebook.all_theories.first() is some(theory) {
+      <p class="eureka"><Hand text="Aha! {theory.idea}" is_fresh/></p>
+    } else if screen.is_narrow {
+      <p><Hand text="Tap a thing below, and then a narwhal."/></p>
+    } else {
+      <p><Hand text="Field notes on some entirely natural behavior"/></p>
+    }
+  </header>
 }

@@ -26,6 +26,8 @@ test "a new trial crosses out the last theory, and the same trial confirms it" {
   expect tab.texts(css(".standing p"))
     == [larder, "Edmund came out last, with 4 things and a smirk."]
 
+  expect tab.is_visible("Aha! The narwhal at the back is the pod's larder.")
+
   // Looking at the last stretch again isn't another trial.
   tab.type("Distance swum", "3000")
   tab.click("To the end")
