@@ -32,29 +32,37 @@ pub view Stage() {
         <Animal narwhal={narwhal} mood={acting.mood_of(rank, trial.swim)}/>
       </g>
     }
-    // Narrow things go on top, so that they aren't lost behind wide ones.
-    for piece in trial.swim.pieces.sorted_by(it => -it.full_width) {
-      <g
-        class="piece"
-        class.crumpled={piece.is_crumpled}
-        on.pointerdown={dressing.begin_drag(piece.item, event)}
-        on.click={if trial.is_at_start { dressing.choose(piece.item) }}
-        data-form={piece.form.name}
-        transform={staging.pose_of(piece, trial.swim).svg()}
-      >
-        <Thing form={piece.form} is_crumpled={piece.is_crumpled}/>
-      </g>
-    }
-    for piece in trial.swim.pieces {
-      if piece.is_stranded() and trial.is_over {
-        rest = staging.pose_of(piece, trial.swim).at
-        <Caption class="stranded" text="stranded" at={Point(rest.x, rest.y.sign() * 132.0)}/>
-      }
-    }
+    if trial.is_over { <StrandedLabels/> }
+    <Pieces/>
     for noise in acting.noises(trial.swim) {
       <Caption class="noise" text={noise.word} at={noise.at} size={1.5} opacity={noise.opacity}/>
     }
   </svg>
+}
+
+view Pieces() {
+  // Narrow things go on top, so that they aren't lost behind wide ones.
+  for piece in trial.swim.pieces.sorted_by(it => -it.full_width) {
+    // The keyboard reaches a piece by its button in the margin.
+    <g
+      class="piece"
+      class.crumpled={piece.is_crumpled}
+      role="presentation"
+      data-form={piece.form.name}
+      transform={staging.pose_of(piece, trial.swim).svg()}
+      on.pointerdown={dressing.begin_drag(piece.item, event)}
+      on.click={if trial.is_at_start { dressing.choose(piece.item) }}
+    >
+      <Thing form={piece.form} is_crumpled={piece.is_crumpled}/>
+    </g>
+  }
+}
+
+view StrandedLabels() {
+  for piece in trial.swim.pieces.filter(it => it.is_stranded()) {
+    rest = staging.pose_of(piece, trial.swim).at
+    <Caption class="stranded" text="stranded" at={Point(rest.x, rest.y.sign() * 128.0)}/>
+  }
 }
 
 view Ice(crack: Crack) {
