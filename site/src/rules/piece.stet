@@ -120,6 +120,8 @@ pub spec fn Piece.is_due_to_land(self, swum: Distance) -> Bool {
 
 // Puts the piece on the tip of a tusk if its flight is over, and says whose.
 pub fn Piece.land(edit self, swum: Distance) -> Rank? {
+  claim if old @place is :popped(_, at, to) and swum >= at + flight_time { @carrier() == to }
+
   (:popped(_, at, to) | :stolen(_, at, to)) = @place else return none
   if swum < at + flight_time { return none }
   if @place is :popped(_, _, _) {
