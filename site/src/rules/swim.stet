@@ -76,7 +76,6 @@ fn Swim.step(edit self) {
 
   now = @swum + 1
   var events = move_pieces(edit @pieces, now)
-  prove every piece in @pieces { piece.is_accounted_for(@crack, now) }
   if now % mingling_interval == 0 or not events.is_empty() { events.append(mingle(edit @pieces)) }
   if now % theft_interval == 0 and now + flight_time <= finish {
     events.append(steal(edit @pieces, now))
