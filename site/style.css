@@ -123,7 +123,10 @@ main > header .eureka { color: var(--red-ink); font-size: clamp(1rem, 1.7vw, 1.4
   border-radius: var(--freehand);
 }
 
-.toast, .floating-panel {
+/* A tip lies over the next things in the margin, which can still be picked up through it. */
+.floating-panel { pointer-events: none; }
+
+.toast, [role="tooltip"] {
   border: 1.5px solid;
   border-radius: var(--freehand);
   color: var(--ink);
