@@ -1,4 +1,5 @@
 import test_tabs { BrowserTab, css, open_tab, wait }
+import ./rules/links { shared_links }
 import ./visit { cards }
 
 with test_tabs
@@ -45,6 +46,13 @@ test "a copied link gives a friend the same outfits, and the same result" {
   friend.click("Let them swim!")
   wait(25s)
   expect cards(friend) == cards(tab)
+}
+
+test "a link that was shared earlier shows the result that it showed then" {
+  (link, recorded) = each(shared_links)
+  tab = open_tab("/?trial={link}")
+  tab.click("To the end")
+  expect cards(tab) + tab.texts(css(".inventory p", showing: "On the ice")) == recorded
 }
 
 test "the outfits survive a reload" {

@@ -1,4 +1,5 @@
 // Setups for the other tests.
+import random
 import ./piece { finish }
 import ./setup { Narwhal, Seed, Setup }
 import ./swim { Swim }
@@ -13,6 +14,15 @@ pub fn dressed(outfits: [(Item, Narwhal)], seed: Seed = 153) -> Setup {
 pub fn dealt(seed: Seed, luck: Int) -> Setup {
   var setup = Setup(seed)
   setup.deal(luck)
+  setup
+}
+
+// Shuffles the line, and hands out `count` things, each as likely to go to one narwhal as another.
+// links.tests has recorded what comes of these setups, so they mustn't change.
+pub fn scattered(seed: Seed, count: Size) -> Setup {
+  var rng = random.stream(seed, count), setup = Setup(seed)
+  for rank, narwhal in rng.sample(Narwhal.all, 5) { setup.move(narwhal, rank) }
+  for item in rng.sample(Item.all, count) { setup.give(item, Narwhal.all[rng.below(5)]) }
   setup
 }
 
