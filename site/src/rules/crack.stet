@@ -29,10 +29,10 @@ pub type Crack {
 pub fn Crack.new(seed: Seed) -> Crack {
   var rng = random.new(seed)
   squeezes: List<Squeeze> = [
-    Squeeze { x: 1360, gap: 2 * rng.between(61, 73) },
-    Squeeze { x: rng.between(1800, 1940), gap: 2 * rng.between(50, 59) },
-    Squeeze { x: rng.between(2380, 2520), gap: 2 * rng.between(40, 48) },
-    Squeeze { x: rng.between(2980, 3100), gap: 2 * rng.between(33, 38) },
+    Squeeze { x: 1360, gap: 2 * pick(edit rng, 61, 73) },
+    Squeeze { x: pick(edit rng, 1800, 1940), gap: 2 * pick(edit rng, 50, 59) },
+    Squeeze { x: pick(edit rng, 2380, 2520), gap: 2 * pick(edit rng, 40, 48) },
+    Squeeze { x: pick(edit rng, 2980, 3100), gap: 2 * pick(edit rng, 33, 38) },
   ]
 
   var corners = pool(edit rng, from: 0, to: 1260, first_depth: 85, last_depth: 16)
@@ -63,13 +63,17 @@ fn Squeeze.jut(self) -> Int { clearance - @gap / 2 }
 fn Squeeze.start(self) -> Int { @x - 4 * @jut() }
 fn Squeeze.end(self) -> Int { @x + squeeze_length + @jut() * 5 / 2 }
 
+// A link has to keep its crack. Stet promises the same numbers from `below` in later releases, and
+// doesn't say so of `between`.
+fn pick(edit rng: Rng, low: Int, high: Int) -> Int { low + rng.below(high - low + 1) }
+
 fn even_corner(x: Int, distance: Int) -> Corner { Corner { x, north: distance, south: distance } }
 
 fn narrowing(edit rng: Rng, squeeze: Squeeze) -> List<Corner> {
   jut = squeeze.jut()
   var corners: List<Corner> = [even_corner(squeeze.start(), clearance)]
   for quarter in 1..4 {
-    roughness = rng.between(-jut / 13, jut / 13)
+    roughness = pick(edit rng, -jut / 13, jut / 13)
     distance = clearance - jut * quarter / 4 + roughness
     corners.push(even_corner(squeeze.start() + jut * quarter, distance))
   }
@@ -86,10 +90,10 @@ fn pool(edit rng: Rng, from: Int, to: Int, first_depth: Int, last_depth: Int) ->
   while x < to {
     depth = first_depth + (last_depth - first_depth) * (x - from) / (to - from)
     least = clearance + max(depth - 30, depth / 4)
-    north = rng.between(least, clearance + depth)
-    south = rng.between(least, clearance + depth)
+    north = pick(edit rng, least, clearance + depth)
+    south = pick(edit rng, least, clearance + depth)
     corners.push(Corner { x, north, south })
-    x += rng.between(14, 64)
+    x += pick(edit rng, 14, 64)
   }
 
   corners
