@@ -1,9 +1,12 @@
+import ./setup { max_seed }
+
 test "a seed always gives the same crack" (seed: Seed) { expect Crack(seed) == Crack(seed) }
 
 expect Crack(1).squeezes != Crack(2).squeezes
 
-test "each squeeze is tighter than the last, and as tight as it says" (seed: Seed) {
-  crack = Crack(seed)
+test "in every crack, each squeeze is tighter than the last, and as tight as it says" {
+  set_time_limit(120s)
+  crack = Crack(each(1..=max_seed))
   var last_gap = widest
   for squeeze in crack.squeezes {
     expect squeeze.gap < last_gap
@@ -13,8 +16,10 @@ test "each squeeze is tighter than the last, and as tight as it says" (seed: See
   }
 }
 
-test "the room is the water between the corners that are drawn" (seed: Seed) {
-  crack = Crack(seed)
+test "in every crack, the room is the water between the corners that are drawn" {
+  set_time_limit(120s)
+  crack = Crack(each(1..=max_seed))
+  expect crack.corners.first()?.x == 0 and crack.corners.last()?.x == length
   for index in 1..crack.corners.size {
     (a, b) = (crack.corners[index - 1], crack.corners[index])
     expect a.x < b.x
