@@ -41,8 +41,10 @@ Those proofs are about the rules' numbers, and about calls that don't panic.
   4 cm, which is about three pixels.
 - The same outfits and line in the same crack give the same result, however the swim is played or
   wound. A swim is worked out from its setup alone, in whole numbers.
-- The last narwhal usually ends up as a kebab: with three things or more, and more than anyone else,
-  in at least 28 of 40 random deals.
+- How often the last narwhal ends up as a kebab, with three things or more and more than anyone else.
+  It's 76% of the deals of **Surprise me**, which hands out ten things and favors the front. With
+  things handed out evenly, it's 40% for five things, 70% for eight and 78% for twelve. Each figure
+  is from 1000 swims, in cracks 1 to 1000.
 - The reactions, who the magnet steals from, the scientist's notes, links, and all the controls.
 
 **Decided here,** where the brief is silent:

@@ -1,4 +1,4 @@
-import ./samples { dealt, dressed, finished }
+import ./samples { dealt, dressed, finished, scattered }
 import ./setup { Narwhal, Seed }
 import ./wardrobe { Item }
 
@@ -52,13 +52,29 @@ test "a swim ends the same however it's paused and wound back" (seed: Seed, stop
   expect swim == finished(dealt(seed, seed))
 }
 
-test "the last narwhal usually emerges as a kebab" {
+fn ends_in_a_kebab(setup: Setup) -> Bool {
+  swim = finished(setup)
+  size = swim.load_of(4).size
+  size >= 3 and [0, 1, 2, 3].all(rank => swim.load_of(rank).size < size)
+}
+
+fn count_kebabs(trials: Seed, setup_for: fn(Seed) -> Setup) -> Int {
   var kebabs = 0
-  for seed in 1..=40 {
-    swim = finished(dealt(seed, seed))
-    size = swim.load_of(4).size
-    if size >= 3 and [0, 1, 2, 3].all(rank => swim.load_of(rank).size < size) { kebabs += 1 }
+  for seed in 1..=trials {
+    if ends_in_a_kebab(setup_for(seed)) { kebabs += 1 }
   }
 
-  expect kebabs >= 28
+  kebabs
+}
+
+test "after Surprise me, the last narwhal usually emerges as a kebab" {
+  expect count_kebabs(40, seed => dealt(seed, seed)) >= 28
+}
+
+test "kebabs are as common as README.md says, for each way of handing things out" {
+  set_time_limit(120s)
+  expect count_kebabs(1000, seed => dealt(seed, seed)) == 763
+  for (things, kebabs) in [(5, 399), (8, 696), (12, 779)] {
+    expect count_kebabs(1000, seed => scattered(seed, things)) == kebabs
+  }
 }
