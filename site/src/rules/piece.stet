@@ -50,7 +50,7 @@ pub data Piece {
   // When it joined the narwhal that has it, which orders the things on a tusk.
   joined_at: Distance = 0,
   is_crumpled: Bool = false,
-}
+} where width <= full_width <= form.width
 
 pub fn Piece.new(item: Item, rank: Rank) -> Piece {
   Piece {
@@ -145,8 +145,9 @@ fn crumpled(width: Width, percent: Int) -> Width {
 
 // A crumpled piece stays just as crumpled in its new form.
 pub fn Piece.change_to(edit self, form: Form) {
-  @full_width = @full_width * form.width / @form.width
-  @form = form
+  require form.width >= @form.width
+
+  self = Piece { ..self, form, full_width: @full_width * form.width / @form.width }
 }
 
 // Swells and slides by a centimeter. A speared piece slides back as fast as the narwhal swims, so

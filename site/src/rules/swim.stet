@@ -1,4 +1,5 @@
 // A swim through the crack. It uses whole numbers, and no clock or chance of its own.
+import ./continuity
 import ./crack { Crack }
 import ./magnet
 import ./piece { Distance, Perch, Piece, finish, flight_time }
@@ -36,6 +37,16 @@ pub type Swim {
 fn items_of(pieces: [Piece]) -> List<Item> { pieces.map(piece => piece.item) }
 
 pub fn Swim.new(setup: Setup) -> Swim {
+  claim result.setup == setup and result.swum == 0
+
+  // Each thing sets off as it was in the margin, on the narwhal that it was given to.
+  claim every piece in result.pieces {
+    piece.place is :carried(perch)
+      and setup.wearer(piece.item) == setup.line[perch.rank]
+      and piece.form == piece.item.form
+      and piece.width == piece.form.width
+  }
+
   var pieces = setup.items_in_use().map(item => {
     Piece(item, setup.rank_of(setup.wearer(item) else panic("it's in use")))
   })
@@ -66,13 +77,25 @@ pub fn Swim.load_of(self, rank: Rank) -> List<Piece> {
 pub fn Swim.seek(edit self, to: Distance) {
   claim @swum == to and @setup == old @setup
 
+  // However much further they swim, a stranded thing stays just as it was left.
+  claim if to >= old @swum { continuity.keeps_stranded(old @pieces, @pieces) }
+
   if to < @swum { self = Swim(@setup) }
   while @swum < to { @step() }
 }
 
 fn Swim.step(edit self) {
   require @swum < finish
-  claim @swum == old @swum + 1 and @setup == old @setup
+  claim @swum == old @swum + 1 and @setup == old @setup and @crack == old @crack
+  claim every index, piece in @pieces {
+    continuity.moves_lawfully((old @pieces)[index], piece, @swum)
+  }
+
+  claim every index, piece in @pieces {
+    continuity.is_resized_lawfully((old @pieces)[index], piece, @swum)
+  }
+
+  claim continuity.keeps_stranded(old @pieces, @pieces)
 
   now = @swum + 1
   var events = move_pieces(edit @pieces, now)
@@ -91,6 +114,10 @@ fn Swim.step(edit self) {
 fn move_pieces(edit pieces: List<Piece>, now: Distance) -> List<Event> {
   claim changes_only_loads(old pieces, pieces)
   claim every piece in pieces { not piece.is_due_to_land(now) }
+  claim every index, piece in pieces {
+    continuity.moves_lawfully((old pieces)[index], piece, now)
+      and continuity.is_resized_lawfully((old pieces)[index], piece, now)
+  }
 
   var events = List<Event>()
   for edit piece in pieces {
@@ -103,6 +130,9 @@ fn move_pieces(edit pieces: List<Piece>, now: Distance) -> List<Event> {
 
 fn mingle(edit pieces: List<Piece>) -> List<Event> {
   claim changes_only_loads(old pieces, pieces)
+  claim every index, piece in pieces {
+    piece.place == (old pieces)[index].place and piece.width == (old pieces)[index].width
+  }
 
   var events = List<Event>()
   for reaction in Reaction.all {
@@ -116,6 +146,9 @@ fn mingle(edit pieces: List<Piece>) -> List<Event> {
 }
 
 fn steal(edit pieces: List<Piece>, now: Distance) -> List<Event> {
+  claim items_of(pieces) == items_of(old pieces)
+  claim only_takes_off(old pieces, pieces, now)
+
   theft = magnet.next_theft(pieces) else return []
   pieces[theft.index].pull_to(theft.by, now)
   [:stolen(pieces[theft.index].form, theft.from, theft.by)]
@@ -125,6 +158,7 @@ fn squeeze(edit pieces: List<Piece>, crack: Crack, now: Distance) -> List<Event>
   proved require every piece in pieces { piece.is_accounted_for(crack, now) }
   claim items_of(pieces) == items_of(old pieces)
   claim every piece in pieces { piece.obeys_the_ice(crack, now) }
+  claim only_takes_off(old pieces, pieces, now)
 
   var events = List<Event>()
   for edit piece in pieces {
@@ -146,4 +180,14 @@ fn assign_seats(edit pieces: List<Piece>) {
 spec fn changes_only_loads(before: [Piece], after: [Piece]) -> Bool {
   items_of(after) == items_of(before)
     and every index, piece in after { piece.place is :carried(_) or piece == before[index] }
+}
+
+// Each piece is just as it was, except that it may now have left its perch.
+spec fn only_takes_off(before: [Piece], after: [Piece], now: Distance) -> Bool {
+  after.size == before.size and every index, piece in after {
+    piece == before[index]
+      or (before[index].place is :carried(perch)
+        and continuity.perch_at(piece, now) == perch
+        and piece == Piece { ..before[index], place: piece.place })
+  }
 }

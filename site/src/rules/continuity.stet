@@ -1,0 +1,53 @@
+// All that may happen to a piece between one moment of a swim and the next, which is `now`.
+// `Swim.step` claims it. It's written apart from the code that moves pieces, and should stay so.
+import ./piece { Distance, Perch, Piece, flight_time, tusk_length }
+import ./setup { Rank, last_rank }
+
+// A piece stays with its narwhal until it comes off, and lands on the tusk that it set off for.
+// Until then, or for good if it's stranded, its place doesn't change.
+pub spec fn moves_lawfully(before: Piece, after: Piece, now: Distance) -> Bool {
+  match before.place {
+    :carried(was) => perch_at(after, now) is some(perch)
+      and perch.rank == was.rank
+      and -1 <= perch.offset - was.offset <= 1
+    :popped(_, at, to) | :stolen(_, at, to) if now >= at + flight_time => perch_at(after, now)
+      == Perch { rank: to, offset: tusk_length }
+    else => after.place == before.place
+  }
+}
+
+// Only being speared makes a piece narrower. It only widens on a narwhal, a centimeter at a time.
+pub spec fn is_resized_lawfully(before: Piece, after: Piece, now: Distance) -> Bool {
+  after.width == match before.place {
+    :carried(_) if before.width < before.full_width => before.width + 1
+    :popped(_, at, to) if now >= at + flight_time => speared_width(before.width, to)
+    else => before.width
+  }
+}
+
+spec fn speared_width(width: Int, by: Rank) -> Int {
+  if width <= 60 { return width }
+  max(width * (if by == last_rank { 54 } else { 92 }) / 100, 60)
+}
+
+pub spec fn keeps_stranded(before: [Piece], after: [Piece]) -> Bool {
+  after.size == before.size and every index, was in before {
+    piece = after[index]
+    if was.place is :stranded(_, _) {
+      (piece.item, piece.form, piece.width, piece.place)
+        == (was.item, was.form, was.width, was.place)
+    }
+  }
+}
+
+// Where the piece is on a narwhal, or where it has come off at this very moment.
+pub spec fn perch_at(piece: Piece, now: Distance) -> Perch? {
+  match piece.place {
+    :carried(perch) => perch
+    :popped(from, at, _) | :stolen(from, at, _) | :stranded(from, at) => if at == now {
+      from
+    } else {
+      none
+    }
+  }
+}
