@@ -1,5 +1,7 @@
 // A setup written short enough for a link, such as "153-abcde-a___c_bc________". That's the seed,
 // the line's initials, and the initial of each item's wearer.
+must not panic
+
 import ./setup { Narwhal, Seed, Setup }
 import ./wardrobe { Item }
 

@@ -8,15 +8,24 @@ pub const entrance = 1280
 pub const mouth = 3260
 pub const length = 4900
 
+// No crack has less room than this anywhere.
+pub const tightest = 66
+
 // Where the walls are this far from the middle, nothing can touch them.
 const clearance = widest / 2
 
+// How far beyond the clearance the edges of open water may go.
+const deepest = 85
+type Depth = Int where 0 <= it <= deepest
+
 // A bend in the walls, with each wall's distance from the middle. The two are equal wherever
 // something could touch them, so a thing that's too wide is too wide on both sides at once.
-pub data Corner { x: Int, north: Int, south: Int }
+pub data Corner { x: Position, north: Reach, south: Reach }
+pub type Position = Int where 0 <= it <= length
+pub type Reach = Int where tightest / 2 <= it <= clearance + deepest
 
 // The narrowest stretch of one narrowing, which begins at x.
-pub data Squeeze { key x: Int, gap: Int }
+pub data Squeeze { key x: Int, gap: Int } where entrance <= x < mouth and tightest <= gap <= widest
 pub const squeeze_length = 30
 
 pub type Crack {
@@ -25,8 +34,13 @@ pub type Crack {
   // The gap at each centimeter from the entrance to the mouth, measured between the corners.
   gaps: List<Int>,
 }
+  claim @gaps.size == mouth - entrance
+  claim every gap in @gaps { gap >= tightest }
 
 pub fn Crack.new(seed: Seed) -> Crack {
+  claim never panics
+  claim terminates
+
   var rng = random.new(seed)
   squeezes: List<Squeeze> = [
     Squeeze { x: 1360, gap: 2 * pick(edit rng, 61, 73) },
@@ -53,6 +67,8 @@ pub fn Crack.new(seed: Seed) -> Crack {
 // The width of the widest thing that fits at x. In open water it says no more than `widest`.
 pub fn Crack.room_at(self, x: Int) -> Int {
   claim if x < entrance or x >= mouth { result == widest }
+  claim tightest <= result <= widest
+  claim never panics
 
   if entrance <= x < mouth { min(@gaps[x - entrance], widest) } else { widest }
 }
@@ -84,8 +100,17 @@ fn narrowing(edit rng: Rng, squeeze: Squeeze) -> List<Corner> {
   corners
 }
 
-// Open water with ragged edges. A depth is how far beyond the clearance the edges may go.
-fn pool(edit rng: Rng, from: Int, to: Int, first_depth: Int, last_depth: Int) -> List<Corner> {
+// Open water with ragged edges.
+fn pool(
+  edit rng: Rng,
+  from: Position,
+  to: Position,
+  first_depth: Depth,
+  last_depth: Depth,
+) -> List<Corner> {
+  claim if from < to { result.first()?.x == from }
+  claim never panics
+
   var corners = List<Corner>(), x = from
   while x < to {
     depth = first_depth + (last_depth - first_depth) * (x - from) / (to - from)
@@ -100,7 +125,11 @@ fn pool(edit rng: Rng, from: Int, to: Int, first_depth: Int, last_depth: Int) ->
 }
 
 // Twice the distance from the middle to the nearer wall, rounded down.
-fn measure(corners: [Corner], x: Int) -> Int {
+fn measure(corners: [Corner], x: Position) -> Int {
+  proved require corners.size > 0 and corners[0].x <= x < corners[corners.size - 1].x
+  claim result >= tightest
+  claim never panics
+
   next = corners.partition_point(corner => corner.x <= x)
   (a, b) = (corners[next - 1], corners[next])
   north = a.north * (b.x - x) + b.north * (x - a.x)

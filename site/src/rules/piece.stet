@@ -21,6 +21,7 @@ const crumpled_percent = 92
 const packed_percent = 54
 const least_crumpled_width = 60
 
+type Percent = Int where 0 <= it <= 100
 pub type Distance = Int where 0 <= it <= finish
 
 // How far something is ahead of a narwhal's forehead.
@@ -133,13 +134,13 @@ pub fn Piece.land(edit self, swum: Distance) -> Rank? {
   to
 }
 
-fn Piece.crumple(edit self, percent: Int) {
+fn Piece.crumple(edit self, percent: Percent) {
   @width = crumpled(@width, percent)
   @full_width = crumpled(@full_width, percent)
   @is_crumpled = @full_width < @form.width
 }
 
-fn crumpled(width: Width, percent: Int) -> Width {
+fn crumpled(width: Width, percent: Percent) -> Width {
   min(width, max(width * percent / 100, least_crumpled_width))
 }
 

@@ -7,6 +7,8 @@ const last_seat = 108
 const most_elbow_room = 54
 
 pub fn seat_for(piece: Piece, pieces: [Piece]) -> Offset {
+  proved require pieces.has(piece)
+
   if is_round_waist(piece) {
     return if piece.item == :tutu { -64 } else { -48 }
   }

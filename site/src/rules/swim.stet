@@ -1,4 +1,6 @@
 // A swim through the crack. It uses whole numbers, and no clock or chance of its own.
+must not panic
+
 import ./continuity
 import ./crack { Crack }
 import ./magnet
@@ -38,6 +40,7 @@ fn items_of(pieces: [Piece]) -> List<Item> { pieces.map(piece => piece.item) }
 
 pub fn Swim.new(setup: Setup) -> Swim {
   claim result.setup == setup and result.swum == 0
+  claim terminates
 
   // Each thing sets off as it was in the margin, on the narwhal that it was given to.
   claim every piece in result.pieces {
@@ -76,6 +79,7 @@ pub fn Swim.load_of(self, rank: Rank) -> List<Piece> {
 // Goes to any moment of the swim. To go back, it swims again from the start.
 pub fn Swim.seek(edit self, to: Distance) {
   claim @swum == to and @setup == old @setup
+  claim terminates
 
   // However much further they swim, a stranded thing stays just as it was left.
   claim if to >= old @swum { continuity.keeps_stranded(old @pieces, @pieces) }
