@@ -18,3 +18,11 @@ test "with a stolen battery, it reaches the end of the line" {
   expect haul_of_clive([(:thermometer, :edmund), (:battery, :bjorn)])
     == [:magnet, :battery, :thermometer]
 }
+
+test "it takes one thing at a time, and takes back what the ice knocks off" {
+  swim = finished(dressed([(:magnet, :clive), (:helmet, :dot), (:thermometer, :bjorn)]))
+  thefts = swim.log.filter(entry => entry.event is :stolen(_, _, _))
+  expect thefts[..2].map(entry => (entry.at, entry.event))
+    == [(330, :stolen(:helmet, 3, 2)), (660, :stolen(:thermometer, 1, 2))]
+  expect thefts[2].event == :stolen(:helmet, 3, 2)
+}

@@ -77,7 +77,7 @@ pub fn Piece.obeys_the_ice(self, crack: Crack, swum: Distance) -> Bool {
     // Whatever has come off didn't fit, and is on its way to the next tusk.
     :popped(from, at, to) =>
       @width > crack.room_at(from.x(at)) and to == from.rank + 1 and at <= swum < at + flight_time
-    // A magnet needs no excuse.
+    // What's stolen may well have fitted. Swim claims that there's a magnet to blame.
     :stolen(_, at, _) => @item.is_steel and at <= swum < at + flight_time <= finish
     // It's only left on the ice if there's no next tusk.
     :stranded(from, at) =>

@@ -35,6 +35,16 @@ pub type Swim {
   claim items_of(@pieces) == @setup.items_in_use()
   // Things come off exactly when they're too wide.
   claim every piece in @pieces { piece.obeys_the_ice(@crack, @swum) }
+  // The one exception is what the magnet takes.
+  claim magnet.explains_every_theft(@pieces)
+  // The magnet is too slim to come off, so it's still there when that lands.
+  claim every piece in @pieces {
+    if piece.item == :magnet {
+      piece.form is (:magnet | :electromagnet)
+        and piece.place is :carried(perch)
+        and @setup.wearer(:magnet) == @setup.line[perch.rank]
+    }
+  }
 
 fn items_of(pieces: [Piece]) -> List<Item> { pieces.map(piece => piece.item) }
 
@@ -104,12 +114,18 @@ fn Swim.step(edit self) {
   now = @swum + 1
   var events = move_pieces(edit @pieces, now)
   if now % mingling_interval == 0 or not events.is_empty() { events.append(mingle(edit @pieces)) }
+  prove magnet.explains_every_theft(@pieces)
   if now % theft_interval == 0 and now + flight_time <= finish {
     events.append(steal(edit @pieces, now))
   }
 
   // The ice has the last word, so that nothing is ever seen where it doesn't fit.
   events.append(squeeze(edit @pieces, @crack, now))
+  prove every piece in @pieces {
+    if piece.item == :magnet { piece.place is :carried(_) }
+  }
+
+  prove magnet.explains_every_theft(@pieces)
   if not events.is_empty() { assign_seats(edit @pieces) }
   @swum = now
   @log.append(events.map(event => Entry { at: now, event }))
@@ -138,6 +154,12 @@ fn mingle(edit pieces: List<Piece>) -> List<Event> {
     piece.place == (old pieces)[index].place and piece.width == (old pieces)[index].width
   }
 
+  claim every index, was in old pieces {
+    if was.form is (:magnet | :electromagnet) {
+      pieces[index].form == was.form or pieces[index].form == :electromagnet
+    }
+  }
+
   var events = List<Event>()
   for reaction in Reaction.all {
     index = pieces.find_where(piece => reaction.can_change(piece, pieces)) else continue
@@ -152,6 +174,7 @@ fn mingle(edit pieces: List<Piece>) -> List<Event> {
 fn steal(edit pieces: List<Piece>, now: Distance) -> List<Event> {
   claim items_of(pieces) == items_of(old pieces)
   claim only_takes_off(old pieces, pieces, now)
+  claim if magnet.explains_every_theft(old pieces) { magnet.explains_every_theft(pieces) }
 
   theft = magnet.next_theft(pieces) else return []
   pieces[theft.index].pull_to(theft.by, now)
@@ -163,6 +186,9 @@ fn squeeze(edit pieces: List<Piece>, crack: Crack, now: Distance) -> List<Event>
   claim items_of(pieces) == items_of(old pieces)
   claim every piece in pieces { piece.obeys_the_ice(crack, now) }
   claim only_takes_off(old pieces, pieces, now)
+  claim every index, piece in pieces {
+    if piece.place is :stolen(_, _, _) { piece == (old pieces)[index] }
+  }
 
   var events = List<Event>()
   for edit piece in pieces {
