@@ -49,7 +49,7 @@ pub type Swim {
 fn items_of(pieces: [Piece]) -> List<Item> { pieces.map(piece => piece.item) }
 
 pub fn Swim.new(setup: Setup) -> Swim {
-  claim result.setup == setup and result.swum == 0
+  claim result.setup == setup and result.crack == Crack(setup.seed) and result.swum == 0
   claim terminates
 
   // Each thing sets off as it was in the margin, on the narwhal that it was given to.
@@ -94,8 +94,28 @@ pub fn Swim.seek(edit self, to: Distance) {
   // However much further they swim, a stranded thing stays just as it was left.
   claim if to >= old @swum { continuity.keeps_stranded(old @pieces, @pieces) }
 
+  // However it has been paused and wound, a swim is just as if it had been swum straight through.
+  claim if is_straight_swim(old self) { is_straight_swim(self) }
+
   if to < @swum { self = Swim(@setup) }
   while @swum < to { @step() }
+}
+
+pub proof fn a_new_swim_is_straight(setup: Setup) { claim is_straight_swim(Swim(setup)) }
+
+spec fn is_straight_swim(swim: Swim) -> Bool {
+  straight_swim(swim.setup, swim.swum) is some(straight) and identical(swim, straight)
+}
+
+// Only the claims call this.
+fn straight_swim(setup: Setup, swum: Distance) -> Swim? {
+  decreases swum
+
+  if swum == 0 { return Swim(setup) }
+  var swim = try straight_swim(setup, swum - 1)
+  if swim.is_over() { return none }
+  swim.step()
+  swim
 }
 
 fn Swim.step(edit self) {
