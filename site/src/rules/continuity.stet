@@ -1,7 +1,9 @@
 // All that may happen to a piece between one moment of a swim and the next, which is `now`.
 // `Swim.step` claims it. It's written apart from the code that moves pieces, and should stay so.
 import ./piece { Distance, Perch, Piece, flight_time, tusk_length }
+import ./reactions { Reaction }
 import ./setup { Rank, last_rank }
+import ./wardrobe { Form, Item }
 
 // A piece stays with its narwhal until it comes off, and lands on the tusk that it set off for.
 // Until then, or for good if it's stranded, its place doesn't change.
@@ -28,6 +30,26 @@ pub spec fn is_resized_lawfully(before: Piece, after: Piece, now: Distance) -> B
 spec fn speared_width(width: Int, by: Rank) -> Int {
   if width <= 60 { return width }
   max(width * (if by == last_rank { 54 } else { 92 }) / 100, 60)
+}
+
+// A piece only changes form by a reaction, whose cause is on the same narwhal.
+pub spec fn reacts_lawfully(before: [Piece], after: [Piece], now: Distance) -> Bool {
+  after.size == before.size and every index, piece in after {
+    piece.form == before[index].form or any other in 0..after.size {
+      turns(after[other].item, before[index].form, piece.form)
+        and are_together(piece, after[other], now)
+    }
+  }
+}
+
+spec fn turns(cause: Item, from: Form, to: Form) -> Bool {
+  any reaction: Reaction {
+    reaction.cause == cause and reaction.before == from and reaction.after == to
+  }
+}
+
+spec fn are_together(a: Piece, b: Piece, now: Distance) -> Bool {
+  perch_at(a, now) is some(here) and perch_at(b, now) is some(there) and here.rank == there.rank
 }
 
 pub spec fn keeps_stranded(before: [Piece], after: [Piece]) -> Bool {

@@ -129,6 +129,7 @@ fn Swim.step(edit self) {
     continuity.is_resized_lawfully((old @pieces)[index], piece, @swum)
   }
 
+  claim continuity.reacts_lawfully(old @pieces, @pieces, @swum)
   claim continuity.keeps_stranded(old @pieces, @pieces)
 
   now = @swum + 1
@@ -169,6 +170,7 @@ fn move_pieces(edit pieces: List<Piece>, now: Distance) -> List<Event> {
 }
 
 fn mingle(edit pieces: List<Piece>) -> List<Event> {
+  claim every now: Distance { continuity.reacts_lawfully(old pieces, pieces, now) }
   claim changes_only_loads(old pieces, pieces)
   claim every index, piece in pieces {
     piece.place == (old pieces)[index].place and piece.width == (old pieces)[index].width
@@ -182,6 +184,11 @@ fn mingle(edit pieces: List<Piece>) -> List<Event> {
 
   var events = List<Event>()
   for reaction in Reaction.all {
+    invariant changes_only_loads(old pieces, pieces)
+    invariant every at, piece in pieces {
+      piece.place == (old pieces)[at].place and piece.width == (old pieces)[at].width
+    }
+
     index = pieces.find_where(piece => reaction.can_change(piece, pieces)) else continue
     rank = pieces[index].carrier() else panic("only a carried piece reacts")
     pieces[index].change_to(reaction.after)
