@@ -36,7 +36,12 @@ pub fn Setup.rank_of(self, narwhal: Narwhal) -> Rank {
   @line.find(narwhal) else panic("every narwhal is in the line")
 }
 
-pub fn Setup.items_in_use(self) -> List<Item> { Item.all.filter(item => @wearer(item) is not none) }
+pub fn Setup.items_in_use(self) -> List<Item> {
+  claim every item: Item { result.has(item) == (@wearer(item) is not none) }
+  claim every index in 1..result.size { Int(result[index - 1]) < Int(result[index]) }
+
+  Item.all.filter(item => @wearer(item) is not none)
+}
 
 // Gives the item to a narwhal, or with none, puts it back in the margin.
 pub fn Setup.give(edit self, item: Item, wearer: Narwhal?) {

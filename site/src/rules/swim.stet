@@ -78,11 +78,16 @@ pub fn Swim.is_over(self) -> Bool { @swum == finish }
 
 pub proof fn everything_ends_on_a_narwhal_or_on_the_ice(swim: Swim) {
   require swim.is_over()
-  claim every piece in swim.pieces { piece.carrier() is not none or piece.is_stranded() }
+  claim every piece in swim.pieces { piece.place is (:carried(_) | :stranded(_, _)) }
 }
 
 // What a narwhal has, in the order that it got them.
 pub fn Swim.load_of(self, rank: Rank) -> List<Piece> {
+  claim is_permutation(
+    result,
+    @pieces.filter(it => it.place is :carried(perch) and perch.rank == rank),
+  )
+
   @pieces.filter(piece => piece.carrier() == rank).sorted_by(piece => piece.joined_at)
 }
 
