@@ -1,4 +1,5 @@
-import ../rules/samples { dealt, dressed, finished }
+import math { pi }
+import ../rules/samples { dealt, dressed, finished, scattered }
 import ../rules/setup { Narwhal, Seed, Setup }
 import ../rules/wardrobe { Item }
 
@@ -19,6 +20,28 @@ test "nothing jumps, or leaves the picture" {
       before[index] = at
     }
   }
+}
+
+test "all of a thing's ink stays in the picture, as it flies, skids and comes to rest" {
+  set_time_limit(120s)
+  smooth = Form.all.map(form => drawing.of(form).points())
+  crumpled = Form.all.map(form => drawing.of(form, is_crumpled: true).points())
+  seed = each(1..=20)
+  var swim = Swim(each(scattered(seed, 12), overloaded(seed)))
+  for swum in 0..=finish by 8 {
+    swim.seek(swum)
+    for piece in swim.pieces.filter(it => it.carrier() is none) {
+      pose = pose_of(piece, swim)
+      (sine, cosine) = ((pose.degrees * pi / 180.0).sin(), (pose.degrees * pi / 180.0).cos())
+      points = if piece.is_crumpled { crumpled[Int(piece.form)] } else { smooth[Int(piece.form)] }
+      for it in points {
+        ink = pose.at + Point(it.x * cosine - it.y * sine, it.x * sine + it.y * cosine) * pose.scale
+        expect 0.0 < ink.x < width and ink.y.abs() < height / 2.0
+      }
+    }
+  }
+
+  expect swim.is_over()
 }
 
 test "stranded things come to rest apart, and clear of the water" (seed: Seed) {

@@ -1,4 +1,4 @@
-import test_tabs { BrowserTab, css }
+import test_tabs { BoundingBox, BrowserTab, css, open_tab, wait }
 import ../visit { cards, open_with }
 
 with test_tabs
@@ -46,6 +46,49 @@ test "at the end, the whole wardrobe is inside the picture" {
     expect stage.x < box.x and box.x + box.width < stage.x + stage.width
     expect stage.y < box.y and box.y + box.height < stage.y + stage.height
   }
+}
+
+fn is_inside(box: BoundingBox, outer: BoundingBox, border: F64 = 0.0) -> Bool {
+  outer.x + border <= box.x
+    and outer.y + border <= box.y
+    and box.x + box.width <= outer.x + outer.width - border
+    and box.y + box.height <= outer.y + outer.height - border
+}
+
+// The frame cuts off whatever is outside it, and the wardrobe lies over the bottom of the window.
+test "on a phone, every stranded thing is in sight, or can be scrolled into sight" {
+  set_time_limit(120s)
+  (width, height) = each((320, 568), (390, 844), (667, 375), (820, 1180), (844, 390))
+  window = BoundingBox { x: 0.0, y: 0.0, width: F64(width), height: F64(height) }
+  tab = open_tab("/?trial=153-abcde-eeeeeeeeeeeeeeee")
+  tab.resize(width, height)
+  tab.click("To the end")
+
+  // These are all the things that are wide enough to be stranded.
+  var unseen = [
+    "sombrero", "helmet", "hat_with_hare", "frizzed_wig", "black_tutu", "life_ring", "kettle",
+    "inflated_glove", "popcorn", "furious_squid", "open_umbrella", "reviewed_proposal",
+  ].map(form => css("#stage [data-form={form}]"))
+  expect tab.texts(css("#stage .stranded")).size == unseen.size
+
+  var scrolls = 0
+  loop {
+    frame = tab.bounding_box(css(".frame"))
+    covers = tab.bounding_boxes(css("#margin, .roster li, .buttons"))
+    unseen.retain(thing => {
+      box = tab.bounding_box(thing)
+      expect is_inside(box, frame, border: 1.5) and max(box.width, box.height) >= 28.0
+      not is_inside(box, window) or covers.any(cover => cover.overlaps(box))
+    })
+
+    if unseen.is_empty() or scrolls == 12 { break }
+    tab.scroll_by(css("main"), 0.0, 100.0)
+    wait(1s)
+    scrolls += 1
+  }
+
+  expect unseen.is_empty()
+  if height >= 844 { expect scrolls == 0 }
 }
 
 test "every narwhal is slimmer than the tightest squeeze that a crack can have" {
