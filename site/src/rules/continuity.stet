@@ -42,6 +42,25 @@ pub spec fn reacts_lawfully(before: [Piece], after: [Piece], now: Distance) -> B
   }
 }
 
+// The rest of a step doesn't disturb what the mingling in the middle of it has done.
+pub proof fn only_mingling_matters(
+  before: [Piece],
+  moved: [Piece],
+  mingled: [Piece],
+  after: [Piece],
+  now: Distance,
+) {
+  require before.size == moved.size and after.size == mingled.size
+  require every index, piece in moved { piece.form == before[index].form }
+  require reacts_lawfully(moved, mingled, now)
+  require every index, was in mingled {
+    piece = after[index]
+    piece.item == was.item and piece.form == was.form and perch_at(piece, now) == perch_at(was, now)
+  }
+
+  claim reacts_lawfully(before, after, now)
+}
+
 spec fn turns(cause: Item, from: Form, to: Form) -> Bool {
   any reaction: Reaction {
     reaction.cause == cause and reaction.before == from and reaction.after == to

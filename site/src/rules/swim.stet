@@ -106,19 +106,22 @@ pub fn Swim.seek(edit self, to: Distance) {
   while @swum < to { @step() }
 }
 
-pub proof fn a_new_swim_is_straight(setup: Setup) { claim is_straight_swim(Swim(setup)) }
-
-spec fn is_straight_swim(swim: Swim) -> Bool {
-  straight_swim(swim.setup, swim.swum) is some(straight) and identical(swim, straight)
+pub proof fn a_new_swim_is_straight(setup: Setup) {
+  claim if Swim(setup) returns swim { is_straight_swim(swim) }
 }
 
-// Only the claims call this.
-fn straight_swim(setup: Setup, swum: Distance) -> Swim? {
+spec fn is_straight_swim(swim: Swim) -> Bool {
+  if straight_swim(swim.setup, swim.swum) returns straight { identical(swim, straight) }
+}
+
+// Only the claims call this. It always returns, unless memory runs out.
+fn straight_swim(setup: Setup, swum: Distance) -> Swim {
+  claim result.swum == swum
+  claim terminates
   decreases swum
 
   if swum == 0 { return Swim(setup) }
-  var swim = try straight_swim(setup, swum - 1)
-  if swim.is_over() { return none }
+  var swim = straight_swim(setup, swum - 1)
   swim.step()
   swim
 }
@@ -139,7 +142,9 @@ fn Swim.step(edit self) {
 
   now = @swum + 1
   var events = move_pieces(edit @pieces, now)
+  spec moved = @pieces
   if now % mingling_interval == 0 or not events.is_empty() { events.append(mingle(edit @pieces)) }
+  spec mingled = @pieces
   prove magnet.explains_every_theft(@pieces)
   if now % theft_interval == 0 and now + flight_time <= finish {
     events.append(steal(edit @pieces, now))
@@ -153,6 +158,7 @@ fn Swim.step(edit self) {
 
   prove magnet.explains_every_theft(@pieces)
   if not events.is_empty() { assign_seats(edit @pieces) }
+  proof continuity.only_mingling_matters(old @pieces, moved, mingled, @pieces, now)
   @swum = now
   @log.append(events.map(event => Entry { at: now, event }))
 }
@@ -163,6 +169,7 @@ fn move_pieces(edit pieces: List<Piece>, now: Distance) -> List<Event> {
   claim every index, piece in pieces {
     continuity.moves_lawfully((old pieces)[index], piece, now)
       and continuity.is_resized_lawfully((old pieces)[index], piece, now)
+      and piece.form == (old pieces)[index].form
   }
 
   var events = List<Event>()
