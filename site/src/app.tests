@@ -32,6 +32,22 @@ test "the line waits, swims, holds still, and carries on to the end" {
   expect tab.count(css("#stage [data-form=glove]")) == 1
 }
 
+test "changing the crack or the line calls the narwhals back to the start" {
+  set_time_limit(120s)
+  tab = open_tab("/")
+  tab.set_frame_rate(5)
+  tab.click("Let them swim!")
+  wait(3s)
+  expect cards(tab)[0] == "Agnes nothing on"
+  tab.click("Another crack")
+  wait(1s)
+  expect ice_position(tab) == "translate(0 0)" and cards(tab)[0] == "Agnes sombrero"
+  tab.click("To the end")
+  tab.drag(css("strong", text: "Agnes"), css("strong", text: "Bjorn"))
+  wait(1s)
+  expect ice_position(tab) == "translate(0 0)" and cards(tab)[1] == "Agnes sombrero"
+}
+
 test "a copied link gives a friend the same outfits, and the same result" {
   set_time_limit(120s)
   tab = open_tab("/")
