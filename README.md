@@ -23,29 +23,52 @@ tried in Chromium.
 
 ## The rules
 
+**An open question:** should a few things usually make a kebab too? Five that are handed out evenly
+make one in only 40% of swims. That's been left, since other rules would change what old links give.
+
 **Proved,** for every outfit, line and crack:
 
-- Nothing vanishes. At every moment a swim holds exactly the items that were handed out, and at the
-  finish each is on a narwhal or stranded on the ice.
+- Nothing vanishes. Each thing sets off at its own width, on the narwhal that it was given to. At every
+  moment a swim holds exactly the items that were handed out, and at the finish each is on a narwhal
+  or stranded on the ice.
 - Whatever is on a narwhal is no wider than the room where it is. Whatever came off was wider than
-  the room where it came off, unless it's a steel thing that was stolen.
-- What pops off lands on the next narwhal in line, and only what the last one loses is stranded.
+  the room where it came off, unless it was stolen.
+- A thing stays on its narwhal until it comes off, and slides at most 1 cm for each that they swim.
+- What pops off lands on the next narwhal in line, and only what the last one loses is stranded. A
+  stranded thing stays stranded, in the same form and size.
+- Only steel is stolen, and it lands on the narwhal that has the magnet. It comes from a neighbor,
+  unless the magnet has become an electromagnet. The magnet itself never leaves its narwhal.
+- A thing only gets narrower when it has popped off and is speared, and then by the amounts below. It
+  only changes form by one of the listed reactions, whose cause is on the same narwhal.
+- Pausing a swim, or winding it either way, leaves it just as if it had been swum straight through.
+- Making a crack and swimming it always end, and nothing in rules/ can panic, even on a damaged link.
+  No crack has less than 66 cm of room.
 
-Those proofs are about the rules' numbers, and about calls that don't panic.
+Those proofs are about the rules' numbers, and suppose that memory doesn't run out. They stop short of
+the picture, the notes and the controls, which aren't proved free of panics. They take the room, each
+narwhal's position and the tables of items and reactions as given. They say when a theft or a reaction
+may happen, and not that it does.
 
 **Only tested:**
 
-- The picture agrees with the numbers. Each drawing is as wide as the rules say, the room is the
-  water between the walls that are drawn, and nothing leaves the picture. A thing is measured at its
-  widest part, and in 40 sample swims the rest of its ink never crosses a sloping wall by more than
-  4 cm, which is about three pixels.
-- The same outfits and line in the same crack give the same result, however the swim is played or
-  wound. A swim is worked out from its setup alone, in whole numbers.
+- In all 9999 cracks, the room is the water between the walls' corners, and each squeeze is tighter
+  than the last.
+- The picture agrees with the numbers, and each drawing is as wide as the rules say.
+  - A thing is measured at its widest part. In 40 sample swims, the rest of its ink never crosses a
+    sloping wall by more than 4 cm, which is about three pixels.
+  - In 200 sample swims, whatever pops off is touching one wall, and within 1 cm of the other.
+  - All 17 forms that can pop off are measured against the walls on the screen, fresh and crumpled, on
+    a desktop and a phone. That's in crack 153.
+- Nothing leaves the picture, in sample swims. All twelve things that can be stranded are in sight
+  on a desktop, and at five sizes of phone and tablet, though a short screen may have to be scrolled.
+- A link gives the result that it gave in the first version. rules/links.tests has checksums of every
+  crack's walls and of one swim in each, and five links in full, which are also opened on the page.
 - How often the last narwhal ends up as a kebab, with three things or more and more than anyone else.
   It's 76% of the deals of **Surprise me**, which hands out ten things and favors the front. With
   things handed out evenly, it's 40% for five things, 70% for eight and 78% for twelve. Each figure
   is from 1000 swims, in cracks 1 to 1000.
-- The reactions, who the magnet steals from, the scientist's notes, links, and all the controls.
+- That reactions and thefts do happen and when, how far things swell, the scientist's notes, reading
+  and writing links, and all the controls.
 
 **Decided here,** where the brief is silent:
 
@@ -64,7 +87,7 @@ Those proofs are about the rules' numbers, and about calls that don't panic.
 
 | In site/src | Has |
 |-|-|
-| rules/ | The wardrobe, the crack and the swim, with the claims. Start at swim.stet. |
+| rules/ | The wardrobe, the crack and the swim, with the claims. Start at swim.stet, and then continuity.stet. |
 | notes/ | What the scientist says about a swim. |
 | ink/ | The drawings, where they go, and the handwriting, which is pen strokes and not a font. |
 | state/ | The page's vars, and what changes them. |
