@@ -1,5 +1,5 @@
 // Steps and questions that the page tests share.
-import test_tabs { BrowserTab, css, open_tab }
+import test_tabs { BrowserTab, css, open_blank_tab, open_tab }
 import ./rules/code
 import ./rules/samples { dressed }
 import ./rules/setup { Narwhal }
@@ -7,6 +7,14 @@ import ./rules/wardrobe { Item }
 
 pub fn open_with(outfits: [(Item, Narwhal)]) -> BrowserTab {
   open_tab("/?trial={code.encode(dressed(outfits))}")
+}
+
+pub fn open_on_touch_screen(address: Str, width: Int, height: Int) -> BrowserTab {
+  tab = open_blank_tab()
+  tab.add_touch_screen()
+  tab.resize(width, height)
+  tab.visit(address)
+  tab
 }
 
 pub fn drag(tab: BrowserTab, target: Str, to_selector: Str) {

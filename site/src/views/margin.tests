@@ -1,5 +1,5 @@
 import test_tabs { css, open_tab, wait }
-import ../visit { drag, wearer }
+import ../visit { drag, open_on_touch_screen, wearer }
 
 with test_tabs
 
@@ -40,6 +40,15 @@ test "a finger drags a thing too, unless it's interrupted" {
   if is_interrupted { tab.cancel_touch() } else { tab.finger_up() }
   expect wearer(tab, :squid).join("") == if is_interrupted { "" } else { "for Dot" }
   expect tab.count(css(".dragged, .lane button")) == 0
+}
+
+test "a slow tap on a thing in the margin doesn't take it off its narwhal" {
+  set_time_limit(120s)
+  tab = open_on_touch_screen("/", 390, 844)
+  tab.finger_down("sombrero", 30.0, 30.0)
+  wait(1s)
+  tab.finger_up()
+  expect wearer(tab, :sombrero) == ["for Agnes"]
 }
 
 test "the keyboard dresses a narwhal, and keeps its place in the margin" {
