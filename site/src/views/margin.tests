@@ -51,6 +51,36 @@ test "a slow tap on a thing in the margin doesn't take it off its narwhal" {
   expect wearer(tab, :sombrero) == ["for Agnes"]
 }
 
+test "a thing that's put down where it was picked up keeps its wearer, wherever that is" {
+  set_time_limit(300s)
+  address = "/?trial=153-abcde-a___e__________c"
+  (width, height, is_finger) = each((1280, 800, false), (390, 844, true))
+  tab = open_on_touch_screen(address, width, height)
+
+  // The sombrero is worn, then aloft, and then on Edmund. The tutu ends up on the ice.
+  for swum in [0, 200, 3264] {
+    for thing in ["#shelf-sombrero", "#shelf-wig", "[data-form=sombrero]", "[data-form=tutu]"] {
+      tab.type("Distance swum", "{swum}")
+      tab.hover(css("h1"))
+      (box, body) = (tab.bounding_box(css(thing)), tab.bounding_box(css("body")))
+      (x, y) = (box.x + box.width / 2.0, box.y + box.height / 2.0 - body.y)
+      if is_finger {
+        tab.finger_down(css("body"), x, y)
+        wait(1s)
+      } else {
+        tab.point_at(css("body"), x, y)
+        tab.pointer_down()
+        tab.point_at(css("body"), x + 7.0, y + 3.0)
+      }
+
+      expect tab.count(css(".dragged")) == 1
+      if is_finger { tab.finger_up() } else { tab.pointer_up() }
+      tab.press("escape")
+      expect tab.address() == address
+    }
+  }
+}
+
 test "the keyboard dresses a narwhal, and keeps its place in the margin" {
   tab = open_tab("/")
   tab.press_in("wig", "enter")
