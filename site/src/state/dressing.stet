@@ -5,9 +5,13 @@ import ../rules/setup { Narwhal }
 import ../rules/wardrobe { Item }
 import ./trial
 
-pub var held: Item? = none
+// How many pixels a finger or a mouse may stray without meaning to go anywhere.
+const wobble = 16.0
 
-// The narwhal that a dragged item is over.
+pub var held: Item? = none
+var pressed_at = dragging.Point { x: 0.0, y: 0.0 }
+
+// The narwhal that would get a dragged item if it were dropped now.
 pub var target: Narwhal? = none
 
 pub live drag = dragging.drag<Item>(
@@ -17,7 +21,11 @@ pub live drag = dragging.drag<Item>(
   on.cancel: let_go(),
 )
 
-pub fn begin_drag(item: Item, event: PointerEvent) { @drag.begin(item, event.handle) }
+pub fn begin_drag(item: Item, event: PointerEvent) {
+  if @drag.begin(item, event.handle) {
+    @pressed_at = dragging.Point { x: event.client_x, y: event.client_y }
+  }
+}
 
 // Choosing the item that's already in hand puts it down.
 pub fn choose(item: Item) {
@@ -51,6 +59,13 @@ fn pick_up(item: Item) {
 }
 
 fn aim() {
+  // A slow tap or an unsteady click lifts the item too, and mustn't change who has it.
+  strayed = (@drag.pointer.x - @pressed_at.x).hypot(@drag.pointer.y - @pressed_at.y)
+  if strayed <= wobble and @held is some(item) {
+    @target = trial.setup.wearer(item)
+    return
+  }
+
   @target = Narwhal.all.first_where(narwhal => is_over("#lane-{narwhal.name}"))
 
   // On a narrow screen, the margin may be covering a lane.
