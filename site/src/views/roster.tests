@@ -1,5 +1,5 @@
 import test_tabs { css, open_tab, wait }
-import ../visit { cards }
+import ../visit { cards, open_on_touch_screen, wearer }
 
 with test_tabs
 
@@ -33,4 +33,14 @@ test "dragging a card moves its narwhal, outfit and all" {
   agnes = tab.bounding_box(css("#stage .is-agnes"))
   expect agnes.x < tab.bounding_box(css("#stage .is-edmund")).x
   expect agnes.overlaps(tab.bounding_box(css("#stage [data-form=sombrero]")))
+}
+
+test "on a phone, a tap on Bjorn's name dresses Bjorn, however much Agnes has on" {
+  set_time_limit(120s)
+  tab = open_on_touch_screen("/?trial=153-abcde-aaa_aaaaaaaaaaaa", 320, 800)
+  tab.tap("wig")
+  name = tab.bounding_box(css("strong", text: "Bjorn"))
+  tab.finger_down(css("body"), name.x + 20.0, name.y + name.height / 2.0)
+  tab.finger_up()
+  expect wearer(tab, :wig) == ["for Bjorn"]
 }
