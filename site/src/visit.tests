@@ -1,5 +1,5 @@
 // Steps and questions that the page tests share.
-import test_tabs { BrowserTab, css, open_blank_tab, open_tab }
+import test_tabs { BoundingBox, BrowserTab, css, open_blank_tab, open_tab }
 import ./rules/code
 import ./rules/samples { dressed }
 import ./rules/setup { Narwhal }
@@ -31,3 +31,10 @@ pub fn wearer(tab: BrowserTab, item: Item) -> List<Text> {
 }
 
 pub fn cards(tab: BrowserTab) -> List<Text> { tab.texts(css(".name-card")) }
+
+pub fn is_inside(box: BoundingBox, outer: BoundingBox, border: F64 = 0.0) -> Bool {
+  outer.x + border <= box.x
+    and outer.y + border <= box.y
+    and box.x + box.width <= outer.x + outer.width - border
+    and box.y + box.height <= outer.y + outer.height - border
+}

@@ -1,5 +1,6 @@
 import test_tabs { css, open_tab, wait }
-import ../visit { cards, open_on_touch_screen, wearer }
+import ../rules/setup { Narwhal }
+import ../visit { cards, is_inside, open_on_touch_screen, wearer }
 
 with test_tabs
 
@@ -43,4 +44,29 @@ test "on a phone, a tap on Bjorn's name dresses Bjorn, however much Agnes has on
   tab.finger_down(css("body"), name.x + 20.0, name.y + name.height / 2.0)
   tab.finger_up()
   expect wearer(tab, :wig) == ["for Bjorn"]
+}
+
+test "at any size and with any load, a card stays in its narwhal's lane, and shows all it has" {
+  set_time_limit(300s)
+  tab = open_on_touch_screen("/", 320, 800)
+  for count in 1..=16 {
+    loaded = Narwhal.all[count % 5]
+    tab.visit("/?trial=153-abcde-{loaded.name[..1].repeat(count)}{"_".repeat(16 - count)}")
+    for width in [320, 390, 820, 844, 1280] {
+      tab.resize(width, 800)
+      boxes = tab.bounding_boxes(css(".roster li"))
+
+      // The outer cards reach their lanes' edges, so a pixel is allowed for rounding.
+      for rank, lane in tab.bounding_boxes(css(".lane")) {
+        expect is_inside(boxes[rank], lane, border: -1.0)
+      }
+
+      things = tab.bounding_boxes(css(".roster .thumbnail"))
+      expect things.size == count
+      for thing in things {
+        expect is_inside(thing, boxes[Int(loaded)]) and min(thing.width, thing.height) >= 13.0
+        expect things.count(other => other.overlaps(thing)) == 1
+      }
+    }
+  }
 }

@@ -1,5 +1,5 @@
 import test_tabs { BoundingBox, BrowserTab, css, open_tab, wait }
-import ../visit { cards, open_with }
+import ../visit { cards, is_inside, open_with }
 
 with test_tabs
 
@@ -46,13 +46,6 @@ test "at the end, the whole wardrobe is inside the picture" {
     expect stage.x < box.x and box.x + box.width < stage.x + stage.width
     expect stage.y < box.y and box.y + box.height < stage.y + stage.height
   }
-}
-
-fn is_inside(box: BoundingBox, outer: BoundingBox, border: F64 = 0.0) -> Bool {
-  outer.x + border <= box.x
-    and outer.y + border <= box.y
-    and box.x + box.width <= outer.x + outer.width - border
-    and box.y + box.height <= outer.y + outer.height - border
 }
 
 // The frame cuts off whatever is outside it, and the wardrobe lies over the bottom of the window.
