@@ -28,7 +28,7 @@ view Card(narwhal: Narwhal) {
 
   <div class="name-card" dir="ltr">
     <strong><Hand text={narwhal.label}/></strong>
-    <div class="load">
+    <div class="load" class.crowded={@forms.size > 8}>
       if @forms.is_empty() { <Hand text="nothing on"/> }
       <span class="sr-only">{@forms.map(form => form.label).join(", ")}</span>
       for form in @forms {
