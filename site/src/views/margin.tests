@@ -81,6 +81,16 @@ test "a thing that's put down where it was picked up keeps its wearer, wherever 
   }
 }
 
+test "on a short phone, tapping a thing doesn't scroll away from Edmund" {
+  set_time_limit(120s)
+  tab = open_on_touch_screen("/", 390, 600)
+  tab.scroll_by(css("main"), 0.0, 300.0)
+  wait(1s)
+  lane = tab.bounding_box(css("#lane-edmund"))
+  tab.tap("wig")
+  expect tab.bounding_box(css("#lane-edmund")) == lane
+}
+
 test "the keyboard dresses a narwhal, and keeps its place in the margin" {
   tab = open_tab("/")
   tab.press_in("wig", "enter")
