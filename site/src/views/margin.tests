@@ -1,4 +1,5 @@
 import test_tabs { css, open_tab, wait }
+import ../rules/setup { Narwhal }
 import ../visit { drag, open_on_touch_screen, wearer }
 
 with test_tabs
@@ -89,6 +90,31 @@ test "on a short phone, tapping a thing doesn't scroll away from Edmund" {
   lane = tab.bounding_box(css("#lane-edmund"))
   tab.tap("wig")
   expect tab.bounding_box(css("#lane-edmund")) == lane
+}
+
+test "on a phone, any narwhal that's in sight is dressed and undressed without the page moving" {
+  set_time_limit(300s)
+  (width, height) = each((320, 568), (667, 375))
+  tab = open_on_touch_screen("/?trial=153-abcde-________________", width, height)
+  for narwhal in Narwhal.all {
+    lane = css("#lane-{narwhal.name}")
+    tab.scroll_by(css("#margin"), 0.0, tab.bounding_box(lane).y - 80.0)
+    wait(1s)
+    place = tab.bounding_box(lane)
+    expect place.y.is_near(80.0, 1.0)
+    for (thing, button, wearers) in [
+      (css("#shelf-wig"), "Give to {narwhal.label}", "for {narwhal.label}"),
+      (css("[data-form=wig]"), "Back to the margin", ""),
+    ] {
+      // A tap scrolls to its target if that's out of sight, which would move the lane too.
+      for target in [thing, button] {
+        tab.tap(target)
+        expect tab.bounding_box(lane) == place
+      }
+
+      expect wearer(tab, :wig).join("") == wearers
+    }
+  }
 }
 
 test "the keyboard dresses a narwhal, and keeps its place in the margin" {
