@@ -100,5 +100,5 @@ h2 { text-align: center; }
   .lanes { inset: var(--ahead-of-line) 0 var(--behind-line); flex-direction: column; }
   .lane { padding: 0.1rem 0; }
   .lane button { align-items: end; justify-content: end; padding: 0.5rem; }
-  .take-off { top: 0.4rem; right: 0; left: auto; }
+  .take-off { position: sticky; top: 0.4rem; left: auto; grid-area: 1 / 2; place-self: start end; }
 }

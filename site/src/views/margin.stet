@@ -2,6 +2,7 @@
 import ../rules/setup { Narwhal }
 import ../rules/wardrobe { Item }
 import ../state/dressing
+import ../state/screen
 import ../state/trial
 import ./hand { Hand }
 import ./thing { Thumbnail }
@@ -26,7 +27,7 @@ view Shelf(item: Item) {
     aria-pressed={dressing.held == item}
     data-tip="{item.form.width} cm. {item.hint}"
     on.pointerdown={dressing.begin_drag(item, event)}
-    on.click={dressing.choose(item)}
+    on.click={choose(item, event)}
   >
     <Thumbnail form={item.form}/>
     <Hand text={item.form.label}/>
@@ -36,16 +37,27 @@ view Shelf(item: Item) {
   </button>
 }
 
+// The focus goes on to the first lane, which scrolls that into sight. On a narrow screen, that
+// would take a finger away from the narwhal that it has scrolled to, so there it's only done for a
+// key.
+fn choose(item: Item, event: PointerEvent) {
+  dressing.choose(item)
+  is_by_key = event.click_count == 0
+  if dressing.held == item and (is_by_key or not screen.is_narrow) {
+    Window.focus("give-to-{trial.setup.line[0].name}")
+  }
+}
+
 // A strip over each narwhal, on which to drop the item that's in hand.
 pub view Lanes() {
   <div class="lanes">
-    for rank, narwhal in trial.setup.line key narwhal {
+    for narwhal in trial.setup.line key narwhal {
       <div id="lane-{narwhal.name}" class="lane">
         if dressing.held is some(item) {
           <button
+            id="give-to-{narwhal.name}"
             class="plain"
             class.aimed={dressing.target == narwhal}
-            autofocus={rank == 0 and not dressing.drag.is_pressed}
             on.click={put_on(item, narwhal)}
           >
             <Hand text="Give to {narwhal.label}"/>

@@ -119,6 +119,7 @@ test "on a phone, any narwhal that's in sight is dressed and undressed without t
 
 test "the keyboard dresses a narwhal, and keeps its place in the margin" {
   tab = open_tab("/")
+  tab.resize(each(1280, 390), 800)
   tab.press_in("wig", "enter")
   expect tab.is_focused("Give to Agnes")
   tab.press("tab")

@@ -17,7 +17,7 @@ strong { --nib: 2.1; font-size: 1.25rem; line-height: 1.2; }
 .load :global(.thumbnail) { --pen: 0.7px; display: block; width: 1.5rem; height: 1.5rem; }
 
 @media (max-width: 820px) {
-  .roster { margin: var(--ahead-of-line) 0 var(--behind-line); }
+  .roster { grid-area: 1 / 2; margin: var(--ahead-of-line) 0 var(--behind-line); }
   .roster :global(ul) { grid-template: repeat(5, minmax(0, 1fr)) / minmax(0, 1fr); height: 100%; }
 
   /* A card has to stay beside its narwhal, so it can't grow. What's on it shrinks instead. */
