@@ -117,6 +117,14 @@ test "on a phone, any narwhal that's in sight is dressed and undressed without t
   }
 }
 
+test "on a small tablet, Back to the margin doesn't cover Edmund" {
+  set_time_limit(120s)
+  tab = open_on_touch_screen("/", 834, 1194)
+  tab.tap("tutu")
+  expect not tab.bounding_box("Back to the margin")
+    .overlaps(tab.bounding_box(css("#stage .is-edmund")))
+}
+
 test "the keyboard dresses a narwhal, and keeps its place in the margin" {
   tab = open_tab("/")
   tab.resize(each(1280, 390), 800)
