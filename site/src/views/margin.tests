@@ -1,6 +1,6 @@
 import test_tabs { css, open_tab, wait }
 import ../rules/setup { Narwhal }
-import ../visit { drag, open_on_touch_screen, wearer }
+import ../visit { drag, is_inside, open_on_touch_screen, wearer }
 
 with test_tabs
 
@@ -123,6 +123,22 @@ test "on a small tablet, Back to the margin doesn't cover Edmund" {
   tab.tap("tutu")
   expect not tab.bounding_box("Back to the margin")
     .overlaps(tab.bounding_box(css("#stage .is-edmund")))
+}
+
+test "at any width, each place to put a thing has a spot of its own, which holds its words" {
+  set_time_limit(120s)
+  tab = open_on_touch_screen("/", 320, 1200)
+  tab.tap("tutu")
+  for width in [320, 390, 820, 821, 1024, 1280, 1920] {
+    tab.resize(width, 1200)
+    expect not tab.overflows_horizontally(css("html"))
+    buttons = tab.bounding_boxes(css(":is(.lane, .take-off) button"))
+    expect buttons.size == 6
+    for button in buttons { expect buttons.count(other => other.overlaps(button)) == 1 }
+    for word in tab.bounding_boxes(css(":is(.lane, .take-off) svg")) {
+      expect buttons.any(button => is_inside(word, button))
+    }
+  }
 }
 
 test "the keyboard dresses a narwhal, and keeps its place in the margin" {
