@@ -68,7 +68,10 @@ h2 { text-align: center; }
 }
 
 .lane button:is(.aimed, :hover) { border-color: var(--ink); background: #ffe36e55; }
-.take-off { position: absolute; top: 3rem; left: 2rem; }
+
+/* It goes ahead of the leader, where there's no lane. */
+.take-off { position: absolute; top: 0.4rem; right: 0.2rem; width: calc(var(--ahead-of-line) - 0.2rem); }
+.take-off button { flex: 1; padding-inline: 0; line-height: 1.1; white-space: normal; }
 
 .dragged {
   position: fixed;
@@ -100,5 +103,5 @@ h2 { text-align: center; }
   .lanes { inset: var(--ahead-of-line) 0 var(--behind-line); flex-direction: column; }
   .lane { padding: 0.1rem 0; }
   .lane button { align-items: end; justify-content: end; padding: 0.5rem; }
-  .take-off { position: sticky; top: 0.4rem; left: auto; grid-area: 1 / 2; place-self: start end; }
+  .take-off { position: sticky; grid-area: 1 / 2; align-self: start; width: auto; }
 }
