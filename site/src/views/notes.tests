@@ -1,4 +1,5 @@
 import test_tabs { css, open_tab }
+import ../visit { open_with }
 
 with test_tabs
 
@@ -42,6 +43,13 @@ test "a new trial crosses out the last theory, and the same trial confirms it" {
   expect tab.texts(css(".crossed-out .idea"))
     == [larder, "0. A narwhal will keep whatever it is given."]
   expect tab.count(css(".strike")) == 19
+}
+
+test "a kebab's headline stays when another tab finishes a swim" {
+  tab = open_tab("/")
+  tab.click("To the end")
+  open_with([]).click("To the end")
+  expect tab.texts(css(".eureka")) == ["Aha! The narwhal at the back is the pod's larder."]
 }
 
 test "a swim that's abandoned proves nothing" {
