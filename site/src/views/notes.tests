@@ -1,4 +1,8 @@
 import test_tabs { css, open_tab }
+import ../notes/findings
+import ../rules/samples { dressed, finished }
+import ../rules/setup { Narwhal }
+import ../rules/wardrobe { Item }
 import ../visit { open_with }
 
 with test_tabs
@@ -50,6 +54,25 @@ test "a kebab's headline stays when another tab finishes a swim" {
   tab.click("To the end")
   open_with([]).click("To the end")
   expect tab.texts(css(".eureka")) == ["Aha! The narwhal at the back is the pod's larder."]
+}
+
+test "in whatever order tabs finish, each one's headline explains its own swim" {
+  set_time_limit(120s)
+
+  // No idea would explain two of these.
+  outfits: List<List<(Item, Narwhal)>> = [[], [(:tutu, :edmund)], [(:tutu, :dot)]]
+  tabs = outfits.map(it => open_with(it))
+  var ended = List<Int>()
+  for next in [0, each(0..3), each(0..3)] {
+    if ended.has(next) { tabs[next].click("To the start") }
+    tabs[next].click("To the end")
+    ended.push(next)
+    for index in ended {
+      ideas = findings.of(finished(dressed(outfits[index]))).flat_map(finding => finding.ideas)
+      headline = tabs[index].texts(css(".eureka"))
+      expect ideas.any(idea => headline == ["Aha! {idea}"])
+    }
+  }
 }
 
 test "a swim that's abandoned proves nothing" {
