@@ -49,7 +49,7 @@ view Page() {
 view Heading() {
   <header>
     <h1><Hand text="Narwhals in Single File"/></h1>
-    if trial.is_over and notebook.all_theories.first() is some(theory) {
+    if trial.is_over and notebook.theory_about(trial.setup) is some(theory) {
       <p class="eureka"><Hand text="Aha! {theory.idea}" is_fresh/></p>
     } else if screen.is_narrow {
       <p><Hand text="Tap a thing below, and then a narwhal."/></p>

@@ -1,6 +1,7 @@
 // The scientist's theories. Only the newest stands, and the rest are crossed out.
 import json { Json }
 import ../rules/code
+import ../rules/setup { Setup }
 import ../rules/swim { Swim }
 import ./findings
 
@@ -14,6 +15,12 @@ pub type Theories { pub readonly newest_first: List<Theory> = [] }
 pub Theories is Json
 
 pub fn Theories.new() -> Theories { Theories {} }
+
+// The latest theory about this trial. It isn't the newest of all if another tab has swum since.
+pub fn Theories.about(self, setup: Setup) -> Theory? {
+  trial = code.encode(setup)
+  @newest_first.first_where(theory => theory.trial == trial)
+}
 
 // Running the same trial again gives the same result, which confirms the theory.
 pub fn Theories.explain(edit self, swim: Swim) {

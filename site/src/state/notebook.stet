@@ -1,8 +1,9 @@
 // What the scientist remembers from one visit to the next.
 import json { Json }
 import storage
-import ../notes/theories { Theories }
+import ../notes/theories { Theories, Theory }
 import ../rules/reactions { Reaction }
+import ../rules/setup { Setup }
 import ../rules/swim { Swim }
 
 data Discoveries { names: List<Text> = [] }
@@ -15,6 +16,8 @@ pub live all_theories = @saved_theories.value.newest_first
 
 pub live discoveries =
   Reaction.all.filter(reaction => @saved_discoveries.value.names.has(reaction.name))
+
+pub fn theory_about(setup: Setup) -> Theory? { @saved_theories.value.about(setup) }
 
 pub fn explain(swim: Swim) { @saved_theories.change(it => it.explain(swim)) }
 
