@@ -88,3 +88,11 @@ test "a theory is still written when the browser has no room to save it" {
   tab.click("To the end")
   expect tab.count(css(".theories li")) == 2
 }
+
+test "a swim finishes even if a saved theory has the largest number that there is" {
+  tab = open_tab("/")
+  theory = `{"number":9223372036854775807,"trial":"","idea":"Tides.","evidence":""}`
+  tab.store(:local, "narwhal-theories", `{"newest_first":[` + theory + "]}")
+  tab.click("To the end")
+  expect tab.is_visible("Swim again") and tab.count(css(".theories li")) == 3
+}
