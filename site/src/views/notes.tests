@@ -1,5 +1,7 @@
+import json
 import test_tabs { css, open_tab }
 import ../notes/findings
+import ../rules/code
 import ../rules/samples { dressed, finished }
 import ../rules/setup { Narwhal }
 import ../rules/wardrobe { Item }
@@ -95,4 +97,25 @@ test "a swim finishes even if a saved theory has the largest number that there i
   tab.store(:local, "narwhal-theories", `{"newest_first":[` + theory + "]}")
   tab.click("To the end")
   expect tab.is_visible("Swim again") and tab.count(css(".theories li")) == 3
+}
+
+const extremes = [Int.min_value(), -1, Int.max_value() - 1, Int.max_value()]
+
+test "whatever counts were saved, the notes are shown, and a swim is written up" {
+  set_time_limit(300s)
+  (count, is_same_trial) = (each(extremes), each(false, true))
+  saved = Theory {
+    number: count,
+    trial: if is_same_trial { code.encode(dressed([])) } else { "" },
+    idea: "Marées.",
+    evidence: "",
+    replications: count,
+  }
+
+  tab = open_with([])
+  tab.store(:local, "narwhal-theories", `{"newest_first":[` + json.encode(saved) + "]}")
+  expect tab.texts(css(".standing .idea")) == ["{count}. Marées."]
+  tab.click("To the end")
+  expect tab.count(css(".eureka")) == 1
+  expect tab.count(css(".crossed-out")) == if is_same_trial { 1 } else { 2 }
 }
