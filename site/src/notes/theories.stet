@@ -7,7 +7,8 @@ import ./findings
 
 const most_kept = 7
 
-// `trial` is the code of the setup that it explains.
+// `trial` is the code of the setup that it explains. The counts are read back from the browser, so
+// they could be any Int.
 pub data Theory { key number: Int, trial: Text, idea: Text, evidence: Text, replications: Int = 0 }
 pub Theory is Json
 
@@ -26,13 +27,13 @@ pub fn Theories.about(self, setup: Setup) -> Theory? {
 pub fn Theories.explain(edit self, swim: Swim) {
   trial = code.encode(swim.setup)
   if @newest_first.first()?.trial == trial {
-    @newest_first[0].replications += 1
+    @newest_first[0].replications = @newest_first[0].replications.saturating_add(1)
     return
   }
 
   written = @newest_first.first()?.number else 0
   (idea, evidence) = @fresh_idea(swim, written)
-  @newest_first.insert(0, Theory { number: written + 1, trial, idea, evidence })
+  @newest_first.insert(0, Theory { number: written.saturating_add(1), trial, idea, evidence })
   @newest_first.truncate(most_kept)
 }
 
@@ -43,10 +44,9 @@ fn Theories.fresh_idea(self, swim: Swim, written: Int) -> (Text, Text) {
   subjects = findings.of(swim).sorted_by(finding => finding.ideas.any(idea => used.first() == idea))
   var choices = List<(Text, Text)>()
   for finding in subjects {
+    first = written.floor_mod(finding.ideas.size)
     for index in 0..finding.ideas.size {
-      choices.push(
-        (finding.ideas[(written + index).floor_mod(finding.ideas.size)], copy finding.evidence)
-      )
+      choices.push((finding.ideas[(first + index) % finding.ideas.size], copy finding.evidence))
     }
   }
 

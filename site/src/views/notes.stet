@@ -64,8 +64,9 @@ view Entry(theory: Theory, is_crossed_out: Bool) {
     if not is_crossed_out {
       <p><Hand text={theory.evidence} is_fresh/></p>
       if theory.replications > 0 {
+        times = theory.replications.saturating_add(1)
         <p class="excuse">
-          <Hand text="Same result {theory.replications + 1} times running. Science!" is_fresh/>
+          <Hand text="Same result {times} times running. Science!" is_fresh/>
         </p>
       }
     }
