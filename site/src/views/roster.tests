@@ -1,4 +1,4 @@
-import test_tabs { css, open_tab, wait }
+import test_tabs { css, open_tab, role, wait }
 import ../rules/setup { Narwhal }
 import ../visit { cards, is_inside, open_on_touch_screen, wearer }
 
@@ -69,4 +69,13 @@ test "at any size and with any load, a card stays in its narwhal's lane, and sho
       }
     }
   }
+}
+
+test "the keyboard can find out what the thing on a card is called" {
+  tab = open_tab("/?trial=153-abcde-________a_a_____")
+  tab.click("To the end")
+  tab.focus("Move Agnes")
+  tab.press("tab")
+  wait(1s)
+  expect tab.texts(role(:tooltip)) == ["electromagnet, battery"]
 }
