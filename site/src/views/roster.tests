@@ -79,3 +79,28 @@ test "the keyboard can find out what the thing on a card is called" {
   wait(1s)
   expect tab.texts(role(:tooltip)) == ["electromagnet, battery"]
 }
+
+test "whatever a tooltip tells the mouse, one tells the keyboard too" {
+  set_time_limit(300s)
+  tab = open_tab("/?trial=1-edabc-ed___a__a_d__b__")
+  tab.press_in("To the end", "enter")
+
+  // The sombrero is the page's first control, and Clive's card comes last.
+  tab.focus("sombrero")
+  var told = List<Text>(), is_past_last_handle = false
+  for _ in 0..40 {
+    wait(1s)
+    told.append(tab.texts(role(:tooltip)))
+    if is_past_last_handle { break }
+    is_past_last_handle = tab.is_focused("Move Clive")
+    tab.press("tab")
+  }
+
+  boxes = tab.bounding_boxes(css("[data-tip]"))
+  expect boxes.size >= 16 + 6
+  for box in boxes {
+    tab.point_at(css("body"), box.x + 10.0, box.y + 10.0)
+    wait(1s)
+    expect tab.texts(role(:tooltip)) is [tip] and told.any(it => it.contains(tip))
+  }
+}
