@@ -13,7 +13,8 @@
 
 .name-card { display: grid; flex: 1; min-width: 0; text-align: left; }
 strong { --nib: 2.1; font-size: 1.25rem; line-height: 1.2; }
-.load { display: flex; flex-wrap: wrap; gap: 0.15rem; min-height: 1.5rem; margin-right: -1.6rem; color: var(--pencil); }
+.bare, .load { min-height: 1.5rem; margin-right: -1.6rem; color: var(--pencil); }
+.load { display: flex; flex-wrap: wrap; gap: 0.15rem; }
 .load :global(.thumbnail) { --pen: 0.7px; display: block; width: 1.5rem; height: 1.5rem; }
 
 @media (max-width: 820px) {
@@ -23,7 +24,7 @@ strong { --nib: 2.1; font-size: 1.25rem; line-height: 1.2; }
   /* A card has to stay beside its narwhal, so it can't grow. What's on it shrinks instead. */
   .name-card { grid-template-rows: auto minmax(0, 1fr); align-self: stretch; }
 
-  .load:has(:global(.thumbnail)) {
+  .load {
     display: grid;
     grid-template-columns: repeat(var(--columns, 4), minmax(0, 1.8rem));
     grid-auto-rows: minmax(0, 1.8rem);

@@ -28,12 +28,17 @@ view Card(narwhal: Narwhal) {
 
   <div class="name-card" dir="ltr">
     <strong><Hand text={narwhal.label}/></strong>
-    <div class="load" class.crowded={@forms.size > 8}>
-      if @forms.is_empty() { <Hand text="nothing on"/> }
-      <span class="sr-only">{@forms.map(form => form.label).join(", ")}</span>
-      for form in @forms {
-        <span data-tip={form.label}><Thumbnail form={form}/></span>
-      }
-    </div>
+    if @forms.is_empty() {
+      <div class="bare"><Hand text="nothing on"/></div>
+    } else {
+      // A mouse can ask for one thing's name, and the keyboard gets them all at once.
+      names = @forms.map(form => form.label).join(", ")
+      <div class="load" class.crowded={@forms.size > 8} tabindex="0" data-tip={names}>
+        <span class="sr-only">{names}</span>
+        for form in @forms {
+          <span data-tip={form.label}><Thumbnail form={form}/></span>
+        }
+      </div>
+    }
   </div>
 }

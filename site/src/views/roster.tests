@@ -25,7 +25,7 @@ test "the cards say who has what, before a swim and after it" {
 
 test "dragging a card moves its narwhal, outfit and all" {
   tab = open_tab("/")
-  tab.hover(css("strong", text: "Agnes"))
+  tab.hover(each(css("strong", text: "Agnes"), css(".load [data-tip=sombrero]")))
   tab.pointer_down()
   tab.point_at(css(".roster"), 20.0, 30.0)
   tab.pointer_up()
