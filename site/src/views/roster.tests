@@ -104,3 +104,20 @@ test "whatever a tooltip tells the mouse, one tells the keyboard too" {
     expect tab.texts(role(:tooltip)) is [tip] and told.any(it => it.contains(tip))
   }
 }
+
+test "on a phone, a card is moved by a finger that rests on it, or by two taps" {
+  set_time_limit(120s)
+  tab = open_on_touch_screen("/", 390, 844)
+  if each(false, true) {
+    tab.finger_down(css(".load [data-tip=sombrero]"), 10.0, 10.0)
+    wait(1s)
+    tab.finger_move(css(".roster"), 20.0, 270.0)
+  } else {
+    tab.tap("Move Agnes")
+    tab.finger_down(css(".roster"), 60.0, 280.0)
+  }
+
+  tab.finger_up()
+  wait(1s)
+  expect tab.address() == "/?trial=153-bcade-a___c_bc________"
+}
