@@ -47,12 +47,15 @@ pub fn Setup.items_in_use(self) -> List<Item> {
 pub fn Setup.give(edit self, item: Item, wearer: Narwhal?) {
   claim @wearer(item) == wearer
   claim every other: Item { other == item or @wearer(other) == (old self).wearer(other) }
+  claim @seed == old @seed and @line == old @line
 
   @wearers[Int(item)] = wearer
 }
 
 // The others keep their order, and everyone keeps their outfit.
 pub fn Setup.move(edit self, narwhal: Narwhal, to: Rank) {
+  claim @seed == old @seed and @wearers == old @wearers
+
   from = @rank_of(narwhal)
   for rank in from..to { @swap(rank, rank + 1) }
   for rank in reverse to..from { @swap(rank, rank + 1) }
@@ -60,10 +63,17 @@ pub fn Setup.move(edit self, narwhal: Narwhal, to: Rank) {
 
 fn Setup.swap(edit self, a: Rank, b: Rank) { @line.swap(a, b) }
 
-pub fn Setup.undress(edit self) { @wearers = [none; item_count] }
+pub fn Setup.undress(edit self) {
+  claim every item: Item { @wearer(item) is none }
+  claim @seed == old @seed and @line == old @line
+
+  @wearers = [none; item_count]
+}
 
 // Deals out ten items, with more at the front, where they have the furthest to travel.
 pub fn Setup.deal(edit self, luck: Int) {
+  claim @seed == old @seed and @line == old @line
+
   var rng = random.new(luck)
   ranks = [0, 0, 0, 1, 1, 2, 2, 3, 3, 4]
   @undress()
