@@ -52,6 +52,31 @@ test "a swim ends the same however it's paused and wound back" (seed: Seed, stop
   expect swim == finished(dealt(seed, seed))
 }
 
+// The notes, the faces and the discoveries all come from the log, which no claim is about.
+test "following the log tells who has what, at every moment" (seed: Seed, count: u8) {
+  var swim = Swim(scattered(seed, Int(count) % 17))
+  var told = swim.pieces.map(piece => (piece.form, piece.carrier()))
+  for now in 1..=finish {
+    logged = swim.log.size
+    swim.seek(now)
+    for entry in swim.log[logged..] {
+      (before, after) = change_told_by(entry.event)
+      expect entry.at == now and told.has(before)
+      told = told.map(it => if it == before { after } else { it })
+    }
+
+    expect told == swim.pieces.map(piece => (piece.form, piece.carrier()))
+  }
+}
+
+fn change_told_by(event: Event) -> ((Form, Rank?), (Form, Rank?)) {
+  match event {
+    :popped_off(form, from) | :stolen(form, from, _) => ((form, from), (form, none))
+    :speared(form, by) => ((form, none), (form, by))
+    :reacted(reaction, on) => ((reaction.before, on), (reaction.after, on))
+  }
+}
+
 fn ends_in_a_kebab(setup: Setup) -> Bool {
   swim = finished(setup)
   size = swim.load_of(4).size
