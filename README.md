@@ -16,15 +16,24 @@ tried in Chromium.
 
 - Drag things from the margin onto a narwhal, or choose a thing and then a narwhal, by click, tap or
   keyboard. Drag a thing away to take it off. A finger has to rest on a thing to drag it.
-- Drag the name cards to rearrange the line, and press **Let them swim!**
+- Drag the name cards to rearrange the line, and press **Let them swim!** Point at a card's pictures,
+  or Tab to them, to see their names.
 - Drag along the map to wind the swim back and forth. Each crack number is a different crack.
 - The address holds the crack, the line and the outfits, so a link repeats a trial. The browser keeps
   the last seven theories, and which of the eleven reactions you've found.
 
 ## The rules
 
-**An open question:** should a few things usually make a kebab too? Five that are handed out evenly
-make one in only 40% of swims. That's been left, since other rules would change what old links give.
+**Open questions:**
+
+- Should a few things usually make a kebab too? Five that are handed out evenly make one in only 40%
+  of swims, though the last narwhal gains two of them and smirks in 64%. That's been left, since other
+  rules would change what old links give.
+- Must each thing on a crowded tusk be easy to make out? One can be all but hidden by the others, as
+  the hat is at the end of `?trial=357-dbcae-deaaaaceeadaecce`. Its card still shows it. The close-up
+  could spread them out.
+- Should the whole line fit on a short screen? Today the picture keeps its size, and has to be
+  scrolled, which dragging a thing doesn't do. To fit a phone that's held sideways, it would be tiny.
 
 **Proved,** for every outfit, line and crack:
 
@@ -40,6 +49,7 @@ make one in only 40% of swims. That's been left, since other rules would change 
   unless the magnet has become an electromagnet. The magnet itself never leaves its narwhal.
 - A thing only gets narrower when it has popped off and is speared, and then by the amounts below. It
   only changes form by one of the listed reactions, whose cause is on the same narwhal.
+- Dressing the narwhals never changes the line or the crack, and moving one never changes an outfit.
 - Pausing a swim, or winding it either way, leaves it just as if it had been swum straight through.
 - Making a crack and swimming it always end, and nothing in rules/ can panic, even on a damaged link.
   No crack has less than 66 cm of room.
@@ -47,7 +57,7 @@ make one in only 40% of swims. That's been left, since other rules would change 
 Those proofs are about the rules' numbers, and suppose that memory doesn't run out. They stop short of
 the picture, the notes and the controls, which aren't proved free of panics. They take the room, each
 narwhal's position and the tables of items and reactions as given. They say when a theft or a reaction
-may happen, and not that it does.
+may happen, and not that it does. They'd let a crumpled thing swell back to its full width.
 
 **Only tested:**
 
@@ -67,8 +77,8 @@ may happen, and not that it does.
   It's 76% of the deals of **Surprise me**, which hands out ten things and favors the front. With
   things handed out evenly, it's 40% for five things, 70% for eight and 78% for twelve. Each figure
   is from 1000 swims, in cracks 1 to 1000.
-- That reactions and thefts do happen and when, how far things swell, the scientist's notes, reading
-  and writing links, and all the controls.
+- That reactions and thefts do happen and when, how far things swell, the log of a swim and the notes
+  that are made from it, reading and writing links, and all the controls.
 
 **Decided here,** where the brief is silent:
 
@@ -80,8 +90,10 @@ may happen, and not that it does.
 - The magnet takes one steel thing at a time from a neighbor, whether or not it fits where it is.
   Once it has met the battery, it reaches the whole line.
 - Picking a thing up, or changing the line or the crack, calls the narwhals back to the start.
+- A thing that's dropped within 16 pixels of where it was picked up keeps its wearer.
 - Finishing a different trial crosses out the last theory, and repeating one confirms it. The
   scientist avoids old ideas, so one result may get different theories on different days.
+- Tabs share one list of theories, but each one's "Aha!" is about its own swim.
 
 ## The code
 

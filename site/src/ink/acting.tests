@@ -1,4 +1,4 @@
-import ../rules/samples { dressed, finished }
+import ../rules/samples { dressed, finished, scattered }
 
 test "losing a hat is a shock, and then a sorrow" {
   var swim = Swim(dressed([(:sombrero, :agnes)]))
@@ -12,4 +12,10 @@ test "losing a hat is a shock, and then a sorrow" {
 test "a kebab is smug" {
   swim = finished(dressed([(:sombrero, :agnes), (:tutu, :bjorn)]))
   expect mood_of(4, swim) == :smug and noises(swim).is_empty()
+}
+
+test "with five things handed out evenly, the last narwhal is smug as often as README.md says" {
+  set_time_limit(120s)
+  moods = List.filled_by(1000, index => mood_of(4, finished(scattered(index + 1, 5))))
+  expect moods.count(mood => mood == :smug) == 636
 }
