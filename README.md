@@ -18,22 +18,12 @@ tried in Chromium.
   keyboard. Drag a thing away to take it off. A finger has to rest on a thing to drag it.
 - Drag the name cards to rearrange the line, and press **Let them swim!** Point at a card's pictures,
   or Tab to them, to see their names.
-- Drag along the map to wind the swim back and forth. Each crack number is a different crack.
+- Drag along the map to wind the swim back and forth. Each number from 1 to 9999 is a different crack,
+  and any other is refused with that range.
 - The address holds the crack, the line and the outfits, so a link repeats a trial. The browser keeps
   the last seven theories, and which of the eleven reactions you've found.
 
 ## The rules
-
-**Open questions:**
-
-- Should a few things usually make a kebab too? Five that are handed out evenly make one in only 40%
-  of swims, though the last narwhal gains two of them and smirks in 64%. That's been left, since other
-  rules would change what old links give.
-- Must each thing on a crowded tusk be easy to make out? One can be all but hidden by the others, as
-  the hat is at the end of `?trial=357-dbcae-deaaaaceeadaecce`. Its card still shows it. The close-up
-  could spread them out.
-- Should the whole line fit on a short screen? Today the picture keeps its size, and has to be
-  scrolled, which dragging a thing doesn't do. To fit a phone that's held sideways, it would be tiny.
 
 **Proved,** for every outfit, line and crack:
 
@@ -80,11 +70,20 @@ may happen, and not that it does. They'd let a crumpled thing swell back to its 
 - That reactions and thefts do happen and when, how far things swell, the log of a swim and the notes
   that are made from it, reading and writing links, and all the controls.
 
+**Decided by the owner:**
+
+- The kebab rates stay as they are.
+- A crowded tusk may hide a thing that its card shows, as it does the hat at the end of
+  `?trial=357-dbcae-deaaaaceeadaecce`.
+- The picture keeps its size, so a short screen may have to be scrolled.
+- Tests are enough for what's listed above as only tested.
+
 **Decided here,** where the brief is silent:
 
 - Spearing crumples a thing to 92% of its width, or else it would be too wide for every narwhal in
   turn. The last narwhal packs things to 54%. Crumpling stops at 60 cm.
-- A stranded thing skids along the ice and stops beside the finish, so that it stays in sight.
+- A stranded thing skids along the ice and stops beside the finish, so that it stays in sight. Its
+  label keeps clear of it.
 - There's one of each item, and no limit to what a narwhal can carry.
 - Things react when they're on the same narwhal, and neither is used up.
 - The magnet takes one steel thing at a time from a neighbor, whether or not it fits where it is.
@@ -94,6 +93,35 @@ may happen, and not that it does. They'd let a crumpled thing swell back to its 
 - Finishing a different trial crosses out the last theory, and repeating one confirms it. The
   scientist avoids old ideas, so one result may get different theories on different days.
 - Tabs share one list of theories, but each one's "Aha!" is about its own swim.
+
+## The experiments
+
+**Experiments** lists six, to open in any order. Each has a crack, a kit and goals for the finish, and
+all but the first have a thing that a narwhal has signed for. The line is free, and these are the terms:
+
+- The crack is fixed, and only the kit is worn.
+- A signed thing starts on its signer. It comes off in the swim as usual.
+- A narwhal starts with one thing at most, or two in experiment 6.
+- The whole kit is worn before the swim can be played or wound.
+
+Whatever would break a term is refused with its reason, and changes nothing. **Surprise me** deals the
+whole kit within the terms, and **Undress all** leaves the signed thing. **Free swim** leaves the
+experiment, keeping the crack, the line and the outfits. **Undo** stops at the last opening or leaving.
+
+At the finish, each goal is ticked, or crossed with what happened instead. If all are ticked, the
+experiment is stamped "Published!". The browser keeps the stamps, tabs share them, and a later failure
+removes none.
+
+A link such as `?experiment=2&trial=…` holds an experiment, even half dressed, and `?experiment=2` opens
+it fresh. One with an unknown experiment, or whose trial breaks the terms, opens as a free swim, with a
+warning.
+
+**These must always hold:**
+
+- An experiment is published exactly when a swim in it has finished, having kept all its terms and met
+  all its goals.
+- Every experiment can be published.
+- A trial gives the same result in or out of an experiment, and old links keep their results.
 
 ## The code
 
