@@ -14,11 +14,22 @@ const arc_height = 140.0
 const bank = 180.0
 const first_berth = 170.0
 const berth_length = 160.0
+const label_row = 128.0
+
+// The room that a label needs above and below its point, on a phone too, where it's larger.
+const label_headroom = 22.0
+const label_legroom = 15.0
 
 // How far the middle of each form's drawing is ahead of its widest part.
 const overhangs: List<F64> = Form.all.map(form => {
   (low, high) = drawing.of(form).bounds()
   (low.x + high.x) / 2.0
+})
+
+// How long each form's drawing is along the tusk. At rest on the ice, that's its height.
+const lengths: List<F64> = Form.all.map(form => {
+  (low, high) = drawing.of(form).bounds()
+  high.x - low.x
 })
 
 pub data Pose { at: Point, degrees: F64 = 0.0, scale: F64 }
@@ -37,6 +48,14 @@ pub fn pose_of(piece: Piece, swim: Swim) -> Pose {
     :popped(from, at, to) | :stolen(from, at, to) => flying(piece, from, to, swim.swum - at)
     :stranded(from, at) => skidding(piece, from, at, swim)
   }
+}
+
+// A stranded piece's label goes between it and the narwhals, in a row unless the piece is too tall.
+pub fn label_spot(piece: Piece, swim: Swim) -> Point {
+  rest = pose_of(piece, swim).at
+  edge = bank - lengths[Int(piece.form)] * scale_of(piece) / 2.0
+  room = if rest.y < 0.0 { label_headroom } else { label_legroom }
+  Point(rest.x, rest.y.sign() * min(edge - room, label_row))
 }
 
 fn scale_of(piece: Piece) -> F64 { F64(piece.width) / F64(piece.form.width) }

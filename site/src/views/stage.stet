@@ -60,8 +60,7 @@ view Pieces() {
 
 view StrandedLabels() {
   for piece in trial.swim.pieces.filter(it => it.is_stranded()) {
-    rest = staging.pose_of(piece, trial.swim).at
-    <Caption class="stranded" text="stranded" at={Point(rest.x, rest.y.sign() * 128.0)}/>
+    <Caption class="stranded" text="stranded" at={staging.label_spot(piece, trial.swim)}/>
   }
 }
 

@@ -48,6 +48,26 @@ test "at the end, the whole wardrobe is inside the picture" {
   }
 }
 
+test "no stranded label touches a thing, on either bank, on a desktop or a phone" {
+  set_time_limit(120s)
+
+  // The second strands all that can be. Without the umbrella, each of those goes to the other bank.
+  (link, count) = each(
+    ("357-dbcae-deaaaaceeadaecce", 3),
+    ("153-abcde-eeeeeeeeeeeeeeee", 12),
+    ("153-abcde-eeeeeeeeeeeee_ee", 11),
+  )
+  tab = open_tab("/?trial={link}")
+  tab.click("To the end")
+  for width in [1280, 390] {
+    tab.resize(width, 844)
+    things = tab.bounding_boxes(css("#stage .piece"))
+    labels = tab.bounding_boxes(css("#stage .stranded .caption"))
+    expect labels.size == count
+    for label in labels { expect not things.any(thing => thing.overlaps(label)) }
+  }
+}
+
 // The frame cuts off whatever is outside it, and the wardrobe lies over the bottom of the window.
 test "on a phone, every stranded thing is in sight, or can be scrolled into sight" {
   set_time_limit(120s)
