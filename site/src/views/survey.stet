@@ -1,9 +1,12 @@
 // A map of the whole crack, which is also the slider that winds the swim back and forth.
+import locale
+import unicode
+import widgets/toasts
 import ../ink/ice
 import ../ink/point { Point }
 import ../ink/staging
 import ../rules/piece { Distance, finish }
-import ../rules/setup { Seed, last_rank }
+import ../rules/setup { Seed, last_rank, max_seed }
 import ../state/trial
 import ./hand { Caption, Hand }
 
@@ -54,8 +57,31 @@ view SeedChooser() {
   <div class="buttons">
     <label>
       <Hand text="Crack no."/>
-      <input inputmode="numeric" value={trial.setup.seed} on.change={trial.choose_crack(value)}/>
+      <input inputmode="numeric" value="{trial.setup.seed}" on.change={enter_crack(value)}/>
     </label>
     <button on.click={trial.find_another_crack()}><Hand text="Another crack"/></button>
   </div>
+}
+
+// The field holds text, since one that holds a Seed only says "This isn't valid."
+fn enter_crack(typed: Str) {
+  if read_seed(unicode.trim(typed)) is some(seed) {
+    trial.choose_crack(seed)
+  } else {
+    toasts.show("Cracks are numbered from 1 to {max_seed}.", kind: :warning)
+  }
+}
+
+// It may be in any script's digits, and have its thousands marked.
+fn read_seed(typed: Str) -> Seed? {
+  var respelled = "", digits = ""
+  for letter in typed.chars {
+    digit = unicode.digit_value(letter).map(it => "{it}")
+    respelled.add(digit else "{letter}")
+    digits.add(digit else "")
+  }
+
+  seed = try Seed.of(try digits.to_int())
+  is_marked = respelled == seed.with_commas() or typed == locale.number(seed)
+  if respelled.to_int() == seed or is_marked { seed } else { none }
 }

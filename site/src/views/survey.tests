@@ -15,11 +15,19 @@ test "the map and the picture give the gaps of the crack that was chosen" {
   expect tab.value("Crack no.") != "7"
 }
 
-test "a number that no crack has is put back" {
+test "a number that no crack has is put back, with a message that gives the range" {
   tab = open_tab("/")
-  tab.type("Crack no.", each("", "0", "10000", "ice"))
-  tab.press("tab")
+  tab.type("Crack no.", each("", "0", "10000", "ice", "-3", "1.5", "7 up", "9".repeat(20)))
+  tab.press(each("tab", "enter"))
   expect tab.value("Crack no.") == "153" and tab.is_disabled("Undo")
+  expect tab.is_visible("Cracks are numbered from 1 to 9999.")
+}
+
+test "a crack's number is read as people write it" {
+  tab = open_tab("/")
+  tab.type("Crack no.", each(" 1200 ", "+1200", "01200", "1,200", "１２００", "١٢٠٠"))
+  tab.press("enter")
+  expect tab.address() == "/?trial=1200-abcde-a___c_bc________"
 }
 
 test "the slider stops the swim, and winds it both ways" {
