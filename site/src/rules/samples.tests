@@ -1,5 +1,7 @@
 // Setups for the other tests.
 import random
+import ./code
+import ./experiments { Experiment }
 import ./piece { finish }
 import ./setup { Narwhal, Seed, Setup }
 import ./swim { Swim }
@@ -30,4 +32,16 @@ pub fn finished(setup: Setup) -> Swim {
   var swim = Swim(setup)
   swim.seek(finish)
   swim
+}
+
+pub fn linked(link: Str) -> Setup { code.decode(link) else panic("the link was refused") }
+
+// A trial that publishes each experiment, as the owner gave them.
+pub table solution(experiment: Experiment) -> Str {
+  :lunch       => "153-abcde-______a____b____"
+  :no_trace    => "153-bcade-c_____ba________"
+  :peer_review => "7-acdeb-____b_______ace_"
+  :budget      => "42-bacde-______b_adc_____"
+  :magic_show  => "88-abdec-__ea____d_b____c"
+  :fair_shares => "512-aebcd-_a____b_acbe____"
 }
