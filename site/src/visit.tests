@@ -25,6 +25,13 @@ pub fn drag(tab: BrowserTab, target: Str, to_selector: Str) {
   tab.pointer_up()
 }
 
+pub fn dress(tab: BrowserTab, item: Item, narwhal: Narwhal) {
+  tab.click(css("#shelf-{item.name}"))
+  tab.click("Give to {narwhal.label}")
+}
+
+pub fn warnings(tab: BrowserTab) -> Int { tab.count(css(".toast[data-kind=warning]")) }
+
 // What the margin says about who has the item.
 pub fn wearer(tab: BrowserTab, item: Item) -> List<Text> {
   tab.texts(css("#shelf-{item.name} .wearer"))

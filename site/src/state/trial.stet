@@ -2,23 +2,28 @@
 import router
 import extra/undo
 import widgets/toasts
-import ../rules/code
+import ../notes/wording
+import ../rules/attempt { Attempt }
 import ../rules/crack { Crack }
 import ../rules/piece { Distance, finish }
 import ../rules/setup { Narwhal, Rank, Seed, Setup, max_seed }
-import ../rules/swim { Swim }
+import ../rules/terms { Breach }
 import ../rules/wardrobe { Item }
+import ./address
 import ./notebook
 
 // In centimeters a second.
 const cruising_speed = 170.0
 const slowest_speed = 45.0
 
-pub var swim = Swim(linked_setup() else first_setup())
+var attempt = address.follow().0
 pub var is_playing = false
 var is_written_up = false
 var history = undo.History<Setup>.new()
+var last_refusal: Breach? = none
 
+pub live swim = @attempt.swim
+pub live experiment = @attempt.experiment
 pub live setup = @swim.setup
 live seed = @setup.seed
 pub live crack = Crack(@seed)
@@ -26,33 +31,32 @@ pub live is_at_start = @swim.swum == 0
 pub live is_over = @swim.is_over()
 pub live can_undo = @history.can_undo()
 
-fn linked_setup() -> Setup? { code.decode(try router.query("trial")) }
+pub fn link() -> Href { address.of(@attempt) }
 
-task report_damaged_link {
-  if router.query("trial") is not none and linked_setup() is none {
-    toasts.show("That link is damaged, so here are the usual outfits.", kind: :warning)
-  }
-}
+task review_link {
+  if address.follow().1 is some(warning) { toasts.show(warning, kind: :warning) }
 
-// A few things are on already, to show where things go.
-fn first_setup() -> Setup {
-  var first = Setup(153)
-  first.give(:sombrero, :agnes)
-  first.give(:kettle, :bjorn)
-  first.give(:tutu, :clive)
-  first.give(:glove, :clive)
-  first
+  // Such a link may have had no trial, or have opened as a free swim.
+  if router.query("experiment") is not none { router.replace(link()) }
 }
 
 pub fn give(item: Item, wearer: Narwhal?) { change(next => next.give(item, wearer)) }
 
 pub fn move(narwhal: Narwhal, to: Rank) { change(next => next.move(narwhal, to)) }
 
-pub fn undress() { change(next => next.undress()) }
+pub fn undress() {
+  match @experiment {
+    some(open) => change(next => terms.undress(open, edit next))
+    none => change(next => next.undress())
+  }
+}
 
 pub fn deal() {
   luck = Random.below(1_000_000)
-  change(next => next.deal(luck))
+  match @experiment {
+    some(open) => change(next => terms.deal(open, edit next, luck))
+    none => change(next => next.deal(luck))
+  }
 }
 
 pub fn choose_crack(number: Seed) { change(next => next.seed = number) }
@@ -62,24 +66,43 @@ pub fn find_another_crack() {
 }
 
 pub fn undo_change() {
-  var earlier = copy @swim.setup
-  if @history.undo(edit earlier) { line_up(earlier) }
+  var earlier = copy @setup
+  if @history.undo(edit earlier) {
+    line_up(Attempt(@experiment, earlier) catch _ { panic("it kept these terms before") })
+  }
 }
 
 fn change(make_change: fn(edit Setup)) {
-  var next = copy @swim.setup
-  @history.change(edit next, make_change)
-  if next != @swim.setup { line_up(next) }
+  var next = copy @setup
+  make_change(edit next)
+  if next == @setup { return }
+  allowed = Attempt(@experiment, next) catch breach { return refuse(breach) }
+  @history.record(@setup)
+  line_up(allowed)
 }
 
-fn line_up(next: Setup) {
+fn line_up(take next: Attempt) {
   pause()
-  @swim = Swim(next)
+  show_refusal.stop()
+  @attempt = next
   @is_written_up = false
-  router.replace("?trial={code.encode(next)}")
+  router.replace(link())
+}
+
+// A drag along the map is refused many times over, so only one reason shows at a time.
+fn refuse(breach: Breach) {
+  if not show_refusal.running or @last_refusal != breach { show_refusal(breach) }
+}
+
+action show_refusal(breach: Breach) {
+  restart if running
+
+  @last_refusal = breach
+  _ = await toasts.show_with_button(wording.reason(breach), "OK", kind: :warning, duration: 5s)
 }
 
 pub fn play() {
+  @attempt.check_ready() catch breach { return refuse(breach) }
   if @is_over { go_to(0) }
   @is_playing = true
 }
@@ -93,7 +116,7 @@ pub fn wind_to(distance: Distance) {
 
 // A swim is written up once, however often its ending is watched, until it goes back to the start.
 fn go_to(distance: Distance) {
-  @swim.seek(distance)
+  @attempt.seek(distance) catch breach { return refuse(breach) }
   notebook.look_for_discoveries(@swim)
   if distance == 0 { @is_written_up = false }
   if @swim.is_over() and not @is_written_up {

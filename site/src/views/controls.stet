@@ -1,6 +1,5 @@
 import browser
 import widgets/toasts
-import ../rules/code
 import ../rules/piece { finish }
 import ../state/trial
 import ./hand { Hand }
@@ -43,7 +42,7 @@ pub view OutfitButtons() {
 }
 
 fn copy_link() {
-  link = "{window.origin}{window.location.pathname}?trial={code.encode(trial.setup)}"
+  link = "{window.origin}{window.location.pathname}{trial.link()}"
   if await Clipboard.write(link) {
     toasts.show("Copied. Anyone who opens it can replicate your findings.")
   } else {

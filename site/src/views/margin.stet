@@ -8,10 +8,12 @@ import ./hand { Hand }
 import ./thing { Thumbnail }
 
 pub view Margin() {
+  live offered = Item.all.filter(item => trial.experiment?.kit().has(item) else true)
+
   <aside id="margin" aria-label="Wardrobe">
     <h2><Hand text="Equipment"/></h2>
     <div class="shelves">
-      for item in Item.all { <Shelf item={item}/> }
+      for item in @offered { <Shelf item={item}/> }
     </div>
   </aside>
 }
