@@ -158,7 +158,8 @@ main > header .eureka { color: var(--red-ink); font-size: clamp(1rem, 1.7vw, 1.4
   main { display: flex; flex-direction: column; gap: 0.6rem; padding: 0.5rem 0.6rem 7rem; }
   main > header p { flex-basis: 100%; }
   .toolbar { display: contents; }
-  main > header, .toolbar > :first-child, .experiment { order: -1; }
+  main > header { order: -3; }
+  .toolbar > :first-child, .experiment { order: -1; }
   .buttons { gap: 0.35rem; }
   .buttons button { flex: auto; padding-inline: 0.3rem; font-size: 0.95rem; }
   .buttons button.go { min-width: 9rem; font-size: 1.15rem; }

@@ -5,6 +5,7 @@ import ./state/dressing
 import ./state/notebook
 import ./state/screen
 import ./state/trial
+import ./views/brief { Brief }
 import ./views/checklist { Checklist }
 import ./views/controls
 import ./views/hand { Hand }
@@ -28,6 +29,7 @@ view Page() {
       <Heading/>
       <div class="toolbar"><controls.SwimButtons/><controls.OutfitButtons/></div>
       <Survey/>
+      if trial.experiment is some(experiment) { <Brief experiment={experiment}/> }
       <div class="experiment">
         <div class="frame"><Stage/></div>
         <Roster/>
