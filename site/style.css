@@ -134,6 +134,15 @@ main > header .eureka { color: var(--red-ink); font-size: clamp(1rem, 1.7vw, 1.4
   font: italic 0.95rem Georgia, serif;
 }
 
+dialog {
+  width: 36rem;
+  padding: 0.9rem;
+  border: 1.5px solid;
+  border-radius: var(--freehand);
+  color: var(--ink);
+  background: var(--paper);
+}
+
 .notes {
   display: grid;
   grid-template-columns: repeat(auto-fit, minmax(17rem, 1fr));

@@ -6,6 +6,7 @@ import ./state/notebook
 import ./state/screen
 import ./state/trial
 import ./views/brief { Brief }
+import ./views/catalog
 import ./views/checklist { Checklist }
 import ./views/controls
 import ./views/hand { Hand }
@@ -27,7 +28,11 @@ view Page() {
     <margin.Margin/>
     <main>
       <Heading/>
-      <div class="toolbar"><controls.SwimButtons/><controls.OutfitButtons/></div>
+      <div class="toolbar">
+        <controls.SwimButtons/>
+        <catalog.ExperimentButtons/>
+        <controls.OutfitButtons/>
+      </div>
       <Survey/>
       if trial.experiment is some(experiment) { <Brief experiment={experiment}/> }
       <div class="experiment">

@@ -5,6 +5,7 @@ import widgets/toasts
 import ../notes/wording
 import ../rules/attempt { Attempt }
 import ../rules/crack { Crack }
+import ../rules/experiments { Experiment }
 import ../rules/piece { Distance, finish }
 import ../rules/setup { Narwhal, Rank, Seed, Setup, max_seed }
 import ../rules/terms { Breach }
@@ -38,6 +39,16 @@ task review_link {
 
   // Such a link may have had no trial, or have opened as a free swim.
   if router.query("experiment") is not none { router.replace(link()) }
+}
+
+pub fn open_experiment(chosen: Experiment) {
+  @history.clear()
+  line_up(Attempt.opening(chosen))
+}
+
+pub fn leave_experiment() {
+  @history.clear()
+  line_up(Attempt.free(@setup))
 }
 
 pub fn give(item: Item, wearer: Narwhal?) { change(next => next.give(item, wearer)) }
