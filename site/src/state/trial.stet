@@ -11,6 +11,7 @@ import ../rules/setup { Narwhal, Rank, Seed, Setup, max_seed }
 import ../rules/terms { Breach }
 import ../rules/wardrobe { Item }
 import ./address
+import ./journal
 import ./notebook
 
 // In centimeters a second.
@@ -133,6 +134,7 @@ fn go_to(distance: Distance) {
   if @swim.is_over() and not @is_written_up {
     @is_written_up = true
     notebook.explain(@swim)
+    journal.submit(@attempt)
   }
 }
 

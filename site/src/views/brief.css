@@ -1,6 +1,6 @@
 .brief {
   display: grid;
-  grid-template-columns: minmax(0, 2fr) minmax(0, 3fr);
+  grid-template-columns: minmax(18rem, 2fr) minmax(0, 3fr);
   gap: 0.25rem 1rem;
   margin-bottom: 0.5rem;
   padding: 0.4rem 0.7rem;

@@ -3,14 +3,17 @@ import ../notes/wording
 import ../rules/experiments { Experiment }
 import ../rules/goals { Goal }
 import ../rules/terms
+import ../state/journal
 import ../state/trial
 import ./hand { Hand }
+import ./stamp { Stamp }
 
 pub view Brief(experiment: Experiment) {
   <section class="brief">
     <div>
       <header>
         <h2><Hand text={wording.heading(experiment)}/></h2>
+        <Standing experiment={experiment}/>
       </header>
       <ul class="terms" aria-label="Terms">
         for term in wording.terms_of(experiment) { <li><Hand text={term}/></li> }
@@ -23,6 +26,17 @@ pub view Brief(experiment: Experiment) {
       if not trial.is_over { <Readiness experiment={experiment}/> }
     </div>
   </section>
+}
+
+// Beside a crossed goal, the stamp would seem to be for the swim that missed it.
+view Standing(experiment: Experiment) {
+  live has_missed = trial.is_over and not experiment.goals().all(goal => goal.is_met(trial.swim))
+
+  <div aria-live="polite">
+    if journal.published.has(experiment) {
+      if @has_missed { <Hand text="Published earlier"/> } else { <Stamp/> }
+    }
+  </div>
 }
 
 view Aim(goal: Goal) {

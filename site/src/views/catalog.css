@@ -14,7 +14,8 @@ li {
   line-height: 1.2;
 }
 
-li:hover, li:has([aria-current="true"]) { background: #fff3bd; }
+li:hover { background: #fff3bd; }
+li:has([aria-current="true"]) { border-color: var(--ink); box-shadow: 2px 2px 0 var(--ink); }
 li button { --nib: 2; color: inherit; font-size: 1.25rem; }
 
 /* The whole card is the button's target. */

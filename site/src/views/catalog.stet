@@ -3,8 +3,10 @@ import widgets/dialog
 import ../notes/wording
 import ../rules/experiments { Experiment }
 import ../state/dressing
+import ../state/journal
 import ../state/trial
 import ./hand { Hand }
+import ./stamp { Stamp }
 import ./thing { Thumbnail }
 
 pub view ExperimentButtons() {
@@ -39,7 +41,7 @@ pub view ExperimentButtons() {
 view Catalog(on.choose: Experiment, on.close) {
   <dialog.Dialog aria-label="The scientist's experiments" on.close={on.close()}>
     <div class="buttons heading">
-      <h2><Hand text="Experiments"/></h2>
+      <h2><Hand text="Published: {journal.published.size} of {Experiment.all.size}"/></h2>
       <button on.click={on.close()}><Hand text="Close"/></button>
     </div>
     <ol class="catalog">
@@ -54,6 +56,7 @@ view Entry(experiment: Experiment, on.choose) {
   <button class="plain" aria-current={trial.experiment == experiment} on.click={on.choose()}>
     <Hand text={wording.heading(experiment)}/>
   </button>
+  if journal.published.has(experiment) { <Stamp/> }
   <span class="kit">
     for item in experiment.kit() { <Thumbnail form={item.form}/> }
   </span>

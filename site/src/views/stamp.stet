@@ -1,0 +1,5 @@
+import ./hand { Hand }
+
+pub view Stamp() {
+  <strong class="stamp"><Hand text="Published!"/></strong>
+}
