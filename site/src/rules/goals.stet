@@ -1,4 +1,6 @@
 // What an experiment can ask of a swim at its finish.
+must not panic
+
 import ./piece { Piece }
 import ./setup { Narwhal }
 import ./swim { Swim }
@@ -13,6 +15,24 @@ pub type Goal =
   | nobody_bare
 
 pub fn Goal.is_met(self, swim: Swim) -> Bool {
+  claim result == match self {
+    :anywhere(form) => any piece in swim.pieces { piece.form == form }
+    :on(form, narwhal) => any piece in swim.pieces {
+      piece.form == form
+        and piece.place is :carried(perch)
+        and swim.setup.line[perch.rank] == narwhal
+    }
+    :stranded(form) => any piece in swim.pieces {
+      piece.form == form and piece.place is :stranded(_, _)
+    }
+    :nothing_stranded => every piece in swim.pieces { piece.place is not :stranded(_, _) }
+    :nobody_bare => every narwhal: Narwhal {
+      any piece in swim.pieces {
+        piece.place is :carried(perch) and swim.setup.line[perch.rank] == narwhal
+      }
+    }
+  }
+
   match self {
     :anywhere(form) => swim.pieces.any(piece => piece.form == form)
     :on(form, narwhal) =>

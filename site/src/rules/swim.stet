@@ -110,7 +110,7 @@ pub proof fn a_new_swim_is_straight(setup: Setup) {
   claim if Swim(setup) returns swim { is_straight_swim(swim) }
 }
 
-spec fn is_straight_swim(swim: Swim) -> Bool {
+pub spec fn is_straight_swim(swim: Swim) -> Bool {
   if straight_swim(swim.setup, swim.swum) returns straight { identical(swim, straight) }
 }
 

@@ -13,6 +13,9 @@ live stamps = storage.records<Stamp>("narwhal-stamps")
 pub live published = Experiment.all.filter(experiment => @stamps.all.has("{experiment.number}"))
 
 pub fn submit(attempt: Attempt) {
+  claim before publish(stamped) { attempt.publication() == stamped }
+  claim if attempt.publication() is not none { publish called }
+
   if attempt.publication() is some(experiment) { publish(experiment) }
 }
 
