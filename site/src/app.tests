@@ -108,7 +108,7 @@ test "the notes follow the line as it has been rearranged" {
 
 test "clicking about at random breaks nothing" {
   set_time_limit(180s)
-  tab = open_tab("/")
+  tab = open_tab(each("/", "/?experiment=6"))
   tab.set_frame_rate(4)
   tab.run_random_steps(60)
 }

@@ -81,3 +81,15 @@ test "dealing, undressing and undoing all leave the signed thing on" {
   tab.click("Undo")
   expect tab.address() == dealt
 }
+
+test "dragging along the map is refused once, and so is dragging the signed thing away" {
+  set_time_limit(120s)
+  tab = open_tab("/?experiment=2")
+  tab.point_at("Distance swum", 100.0, 20.0)
+  tab.pointer_down()
+  for x in [300.0, 500.0, 800.0] { tab.point_at("Distance swum", x, 20.0) }
+  tab.pointer_up()
+  expect tab.value("Distance swum") == "0" and is_refused(tab, "Still to be worn")
+  drag(tab, css("[data-form=glove]"), "aside")
+  expect wearer(tab, :glove) == ["for Agnes"] and is_refused(tab, "Agnes signed")
+}
