@@ -20,6 +20,7 @@ tried in Chromium.
   or Tab to them, to see their names.
 - Drag along the map to wind the swim back and forth. Each number from 1 to 9999 is a different crack,
   and any other is refused with that range.
+- **Experiments** gives you something to aim for. They're described below.
 - The address holds the crack, the line and the outfits, so a link repeats a trial. The browser keeps
   the last seven theories, and which of the eleven reactions you've found.
 
@@ -83,7 +84,7 @@ may happen, and not that it does. They'd let a crumpled thing swell back to its 
 - Spearing crumples a thing to 92% of its width, or else it would be too wide for every narwhal in
   turn. The last narwhal packs things to 54%. Crumpling stops at 60 cm.
 - A stranded thing skids along the ice and stops beside the finish, so that it stays in sight. Its
-  label keeps clear of it.
+  label keeps clear of it, which is tested for all twelve things, on both banks.
 - There's one of each item, and no limit to what a narwhal can carry.
 - Things react when they're on the same narwhal, and neither is used up.
 - The magnet takes one steel thing at a time from a neighbor, whether or not it fits where it is.
@@ -123,16 +124,46 @@ warning.
 - Every experiment can be published.
 - A trial gives the same result in or out of an experiment, and old links keep their results.
 
+**Proved,** for every experiment, outfit and line:
+
+- A swim in an experiment keeps its terms, and doesn't leave the start until the whole kit is worn.
+- A setup is refused only if it breaks a term. Rearranging the line never does, and nor does taking
+  off a thing that wasn't signed for.
+- A swim earns a stamp exactly when it's in that experiment, has finished, has kept the terms and has
+  met every goal. A goal is met exactly when the things are in the form and the place that it asks for.
+- In an experiment or out of one, a swim is the same as a plain swim of its crack, line and outfits.
+
+Those proofs take the table of experiments as given, and have the same limits as the ones above.
+
+**Only tested:**
+
+- Every experiment can be published. A trial for each is swum, in the rules and on the page.
+- That the page hands in a finished swim for its stamp, and that stamps are saved, shared and kept.
+- That **Surprise me** deals the whole kit within the terms. A deal is checked as any change is.
+- The table of experiments, the scientist's wording, the links, **Undo** and the other controls.
+
+**Decided here,** where the ticket was silent:
+
+- A goal that names no place, such as "Glove inflated" or "Tutu undyed", is met even on the ice.
+- A published experiment shows its stamp whenever it's open. Beside a crossed goal, it says "Published
+  earlier" instead.
+- Choosing the experiment that's already open starts it afresh. **Free swim** calls the narwhals back
+  to the start, and so does picking a thing up, even if where it's put is then refused.
+- A link that opens as a free swim keeps its trial, if that can be read, and the address drops the
+  experiment.
+- On a phone, the terms and goals are just above the swim's buttons, so that those stay by the line.
+
 ## The code
 
 | In site/src | Has |
 |-|-|
-| rules/ | The wardrobe, the crack and the swim, with the claims. Start at swim.stet, and then continuity.stet. |
-| notes/ | What the scientist says about a swim. |
+| rules/ | The wardrobe, the crack, the swim and the experiments, with the claims. Start at swim.stet, and then continuity.stet and attempt.stet. |
+| notes/ | What the scientist says about a swim or an experiment. |
 | ink/ | The drawings, where they go, and the handwriting, which is pen strokes and not a font. |
 | state/ | The page's vars, and what changes them. |
 | views/ | The markup and its styles. |
 
-Of Stet's parts, it uses the look, extra/sortable and its dragging, extra/undo, toasts and tooltips.
-The wardrobe isn't a sortable board, since things are dropped on a picture and have no order. It
-leaves out widgets/shortcuts, since Escape is its only shortcut.
+Of Stet's parts, it uses the look, extra/sortable and its dragging, extra/undo, dialog, toasts and
+tooltips. The wardrobe isn't a sortable board, since things are dropped on a picture and have no order.
+It leaves out widgets/shortcuts, since Escape is its only shortcut, and extra/data_table, since the
+list of experiments is six buttons, with no columns.
