@@ -84,7 +84,7 @@ may happen, and not that it does. They'd let a crumpled thing swell back to its 
 - Spearing crumples a thing to 92% of its width, or else it would be too wide for every narwhal in
   turn. The last narwhal packs things to 54%. Crumpling stops at 60 cm.
 - A stranded thing skids along the ice and stops beside the finish, so that it stays in sight. Its
-  label keeps clear of it, which is tested for all twelve things, on both banks.
+  label keeps clear of it, which is tested for all twelve things that can be stranded.
 - There's one of each item, and no limit to what a narwhal can carry.
 - Things react when they're on the same narwhal, and neither is used up.
 - The magnet takes one steel thing at a time from a neighbor, whether or not it fits where it is.
