@@ -23,6 +23,9 @@ tried in Chromium.
 - **Experiments** gives you something to aim for. They're described below.
 - The address holds the crack, the line and the outfits, so a link repeats a trial. The browser keeps
   the last seven theories, and which of the eleven reactions you've found.
+- A theory's **Show me** brings back the swim behind it. That's described below too.
+- Observations note every pass, theft, reaction and stranding, newest first. A pass or a theft whose
+  excuse has been given already in that swim is noted without it.
 
 ## The rules
 
@@ -152,6 +155,29 @@ Those proofs take the table of experiments as given, and have the same limits as
 - A link that opens as a free swim keeps its trial, if that can be read, and the address drops the
   experiment.
 - On a phone, the terms and goals are just above the swim's buttons, so that those stay by the line.
+
+## A theory's evidence
+
+Each theory, standing or crossed out, has a **Show me** button, unless it's theory 0 or its saved trial
+can't be read. It stops any swim, brings back that theory's crack, line and outfits, and shows the
+narwhals at the finish. The cards, the observations, the address and **Copy link** follow, and "Aha!"
+gives that theory's idea. If the picture is out of sight, the page scrolls to it.
+
+It's only a look, and so is winding partway back and finishing again. Going back to the start and
+finishing counts as a swim. If a look changed the crack, the line or the outfits, one **Undo** brings
+the earlier ones back, at the start.
+
+**These must always hold:**
+
+- **Show me** shows exactly the ending that the theory's swim had.
+- Looking never changes the theories.
+
+**Decided here,** where the ticket was silent:
+
+- A look stays in the open experiment if its trial keeps all the terms, with the whole kit worn.
+  Otherwise it's shown as a free swim, the page says so, and **Undo** goes back into the experiment.
+- A look isn't a swim, so it publishes nothing, even if it meets every goal.
+- A theory doesn't record an experiment, so a look never opens one.
 
 ## The code
 
