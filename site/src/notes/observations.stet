@@ -5,17 +5,16 @@ import ../rules/swim { Entry, Event }
 import ../rules/wardrobe { Form }
 
 // `number` is the event's place in the log.
-pub data Observation { key number: Int, fact: Text, excuse: Text }
+pub data Observation { key number: Int, fact: Text, excuse: Text? }
 
-// An event is only worth a note if there's a new excuse for it.
+// An excuse is only given once in a swim, except that a stranding always needs one.
 pub fn of(log: [Entry], line: [Narwhal]) -> List<Observation> {
   var notes = List<Observation>()
   for number, entry in log {
     (fact, excuse) = describe(entry.event, line) else continue
     is_stranding = entry.event is :popped_off(_, from) and from == last_rank
-    if is_stranding or notes.all(note => note.excuse != excuse) {
-      notes.push(Observation { number, fact, excuse })
-    }
+    needs_excuse = is_stranding or notes.all(note => note.excuse != excuse)
+    notes.push(Observation { number, fact, excuse: if needs_excuse { excuse } else { none } })
   }
 
   notes

@@ -27,9 +27,10 @@ pub view Observations() {
     <ol reversed>
       for note in @notes {
         <li>
-          <Hand text={note.fact} is_fresh/> <span class="excuse">
-            <Hand text={note.excuse} is_fresh/>
-          </span>
+          <Hand text={note.fact} is_fresh/>
+          if note.excuse is some(excuse) {
+            <span class="excuse"><Hand text={excuse} is_fresh/></span>
+          }
         </li>
       }
     </ol>

@@ -17,12 +17,40 @@ test "observations are made as things happen, with the newest first" {
   expect tab.texts(css(".observations li")) == [first]
   tab.click("To the end")
   expect tab.texts(css(".observations li")) == [
+    "Dot passes the hot kettle to Edmund.",
+    "Clive passes the hot kettle to Dot.",
+    "Dot passes the inflated glove to Edmund.",
     "Clive passes the inflated glove to Dot. A high five. Well documented.",
     "On Clive, the kettle inflates the glove. A throat sac, as in frogs.",
     "Bjorn passes the hot kettle to Clive. Sharing body heat.",
+    "Dot passes the sombrero to Edmund.",
+    "Dot passes the tutu to Edmund.",
     "Clive passes the tutu to Dot. The understudy gets a turn.",
+    "Clive passes the sombrero to Dot.",
+    "Bjorn passes the sombrero to Clive.",
     first,
   ]
+}
+
+test "the observations follow the wig all the way to Edmund" {
+  tab = open_tab("/?trial=88-abcde-__ea____d_b____c")
+  tab.click("To the end")
+  expect tab.texts(css(".observations li")).reversed() == [
+    "Agnes passes the wig to Bjorn. Mutual grooming, by mail.",
+    "On Bjorn, the battery frizzes the wig. The winter coat is coming in.",
+    "Bjorn passes the electrified wig to Clive. News travels fast in a pod.",
+    "Clive passes the electrified wig to Dot.",
+    "Edmund leaves the top hat on the ice. A gift. For me?",
+    "Dot passes the electrified wig to Edmund.",
+  ]
+}
+
+test "a thing that's stolen again is noted again, with no excuse" {
+  tab = open_tab("/?trial=21-edcba-_e______bc__d___")
+  tab.click("To the end")
+  notes = tab.texts(css(".observations li"))
+  expect notes.size == 8 and notes.count(note => note.contains(" takes the ")) == 3
+  expect notes[0] == "Bjorn takes the Viking helmet from Agnes."
 }
 
 test "a new trial crosses out the last theory, and the same trial confirms it" {
