@@ -12,6 +12,9 @@ const most_kept = 7
 pub data Theory { key number: Int, trial: Text, idea: Text, evidence: Text, replications: Int = 0 }
 pub Theory is Json
 
+// This is none if the saved trial can't be read.
+pub fn Theory.setup(self) -> Setup? { code.decode(@trial) }
+
 pub type Theories { pub readonly newest_first: List<Theory> = [] }
 pub Theories is Json
 

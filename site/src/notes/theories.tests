@@ -1,6 +1,8 @@
 import ../ink/lettering
-import ../rules/samples { dealt, dressed, finished }
-import ../rules/setup { Narwhal }
+import ../rules/attempt { Attempt }
+import ../rules/experiments { Experiment }
+import ../rules/samples { dealt, dressed, finished, scattered }
+import ../rules/setup { Narwhal, Seed }
 import ../rules/wardrobe { Item }
 
 test "the evidence is what happened" {
@@ -36,4 +38,16 @@ test "even when ideas run out, a theory is never replaced by itself" {
     theories.explain(finished(dressed([], seed: seed)))
     expect theories.newest_first.get(1)?.idea != theories.newest_first[0].idea
   }
+}
+
+test "a theory that has been saved leads back to the ending that it explains" (
+  seed: Seed,
+  count: u8,
+  open: Experiment?,
+) {
+  swim = finished(scattered(seed, Int(count) % 17))
+  var theories = Theories()
+  theories.explain(swim)
+  saved = json.decode<Theories>(json.encode(theories))
+  expect saved.newest_first[0].setup() is some(setup) and Attempt.ending(open, setup).swim == swim
 }

@@ -36,6 +36,14 @@ pub fn Attempt.opening(experiment: Experiment) -> Attempt {
   Attempt { experiment, swim: Swim(terms.opening_setup(experiment)) }
 }
 
+// A trial at its finish. It's in the experiment if it could be swum there, and otherwise free.
+pub fn Attempt.ending(experiment: Experiment?, setup: Setup) -> Attempt {
+  var swim = Swim(setup)
+  swim.seek(finish)
+  Attempt(experiment, setup).check_ready() catch _ { return Attempt { experiment: none, swim } }
+  Attempt { experiment, swim }
+}
+
 pub fn Attempt.check_ready(self) {
   experiment = @experiment else return
   unworn = terms.unworn(experiment, @swim.setup)

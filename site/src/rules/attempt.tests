@@ -46,3 +46,15 @@ test "a trial ends the same in an experiment as out of it" (
   attempt.seek(finish)
   expect attempt.swim == finished(setup)
 }
+
+test "an ending stays in the experiment only if it keeps the terms, with the whole kit worn" {
+  (trial, stays) = each(
+    ("153-eabcd-______a____b____", true),
+    ("153-abcde-______a_________", false),
+    ("153-abcde-______d____d____", false),
+    ("154-abcde-______a____b____", false),
+  )
+  attempt = Attempt.ending(:lunch, linked(trial))
+  expect attempt.swim == finished(linked(trial))
+  expect attempt.experiment == if stays { some(Experiment.lunch) } else { none }
+}
