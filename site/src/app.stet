@@ -2,7 +2,6 @@ import site
 import widgets/toasts
 import widgets/tooltips
 import ./state/dressing
-import ./state/notebook
 import ./state/screen
 import ./state/trial
 import ./views/brief { Brief }
@@ -56,7 +55,7 @@ view Page() {
 view Heading() {
   <header>
     <h1><Hand text="Narwhals in Single File"/></h1>
-    if trial.is_over and notebook.theory_about(trial.setup) is some(theory) {
+    if trial.is_over and trial.explanation is some(theory) {
       <p class="eureka"><Hand text="Aha! {theory.idea}" is_fresh/></p>
     } else if screen.is_narrow {
       <p><Hand text="Tap a thing below, and then a narwhal."/></p>

@@ -2,6 +2,7 @@
 import router
 import extra/undo
 import widgets/toasts
+import ../notes/theories { Theory }
 import ../notes/wording
 import ../rules/attempt { Attempt }
 import ../rules/crack { Crack }
@@ -21,8 +22,11 @@ const slowest_speed = 45.0
 var attempt = address.follow().0
 pub var is_playing = false
 var is_written_up = false
-var history = undo.History<Setup>.new()
+var history = undo.History<(Experiment?, Setup)>.new()
 var last_refusal: Breach? = none
+
+// The theory whose evidence is being looked at, until the narwhals go back to the start.
+var shown_theory: Theory? = none
 
 pub live swim = @attempt.swim
 pub live experiment = @attempt.experiment
@@ -32,6 +36,9 @@ pub live crack = Crack(@seed)
 pub live is_at_start = @swim.swum == 0
 pub live is_over = @swim.is_over()
 pub live can_undo = @history.can_undo()
+
+// Several theories may be about one trial, and the latest isn't always the one that was asked for.
+pub live explanation = @shown_theory else notebook.theory_about(@setup)
 
 pub fn link() -> Href { address.of(@attempt) }
 
@@ -50,6 +57,15 @@ pub fn open_experiment(chosen: Experiment) {
 pub fn leave_experiment() {
   @history.clear()
   line_up(Attempt.free(@setup))
+}
+
+pub fn show_evidence(theory: Theory) {
+  shown = theory.setup() else return
+  ending = Attempt.ending(@experiment, shown)
+  if shown != @setup or ending.experiment != @experiment { @history.record((@experiment, @setup)) }
+  line_up(ending)
+  @is_written_up = true
+  @shown_theory = theory
 }
 
 pub fn give(item: Item, wearer: Narwhal?) { change(next => next.give(item, wearer)) }
@@ -78,9 +94,9 @@ pub fn find_another_crack() {
 }
 
 pub fn undo_change() {
-  var earlier = copy @setup
+  var earlier = (copy @experiment, copy @setup)
   if @history.undo(edit earlier) {
-    line_up(Attempt(@experiment, earlier) catch _ { panic("it kept these terms before") })
+    line_up(Attempt(earlier.0, earlier.1) catch _ { panic("it kept these terms before") })
   }
 }
 
@@ -89,7 +105,7 @@ fn change(make_change: fn(edit Setup)) {
   make_change(edit next)
   if next == @setup { return }
   allowed = Attempt(@experiment, next) catch breach { return refuse(breach) }
-  @history.record(@setup)
+  @history.record((@experiment, @setup))
   line_up(allowed)
 }
 
@@ -97,8 +113,13 @@ fn line_up(take next: Attempt) {
   pause()
   show_refusal.stop()
   @attempt = next
-  @is_written_up = false
+  begin_afresh()
   router.replace(link())
+}
+
+fn begin_afresh() {
+  @is_written_up = false
+  @shown_theory = none
 }
 
 // A drag along the map is refused many times over, so only one reason shows at a time.
@@ -130,7 +151,7 @@ pub fn wind_to(distance: Distance) {
 fn go_to(distance: Distance) {
   @attempt.seek(distance) catch breach { return refuse(breach) }
   notebook.look_for_discoveries(@swim)
-  if distance == 0 { @is_written_up = false }
+  if distance == 0 { begin_afresh() }
   if @swim.is_over() and not @is_written_up {
     @is_written_up = true
     notebook.explain(@swim)

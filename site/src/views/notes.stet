@@ -71,5 +71,12 @@ view Entry(theory: Theory, is_crossed_out: Bool) {
         </p>
       }
     }
+    if theory.setup() is not none {
+      <div class="buttons">
+        <button aria-label="Show me theory {theory.number}" on.click={trial.show_evidence(theory)}>
+          <Hand text="Show me"/>
+        </button>
+      </div>
+    }
   </li>
 }

@@ -1,0 +1,164 @@
+// A theory's Show me button.
+import test_tabs { BrowserTab, css, open_tab, wait }
+import ./visit { cards }
+
+with test_tabs
+
+const trial_a = "153-abcde-a___c_bc________"
+const trial_b = "21-edcba-_e______bc__d___"
+const ending_a = "Edmund tutu, sombrero, inflated glove, hot kettle"
+const ending_b = "Bjorn magnet, expensive thermometer, squid, Viking helmet"
+const larder = "The narwhal at the back is the pod's larder."
+
+fn finish_each(addresses: [Text]) -> BrowserTab {
+  tab = open_tab(addresses[0])
+  tab.click("To the end")
+  for address in addresses[1..] {
+    tab.visit(address)
+    tab.click("To the end")
+  }
+
+  tab.set_frame_rate(4)
+  tab
+}
+
+fn after_a_and_b() -> BrowserTab { finish_each(["/?trial={trial_a}", "/?trial={trial_b}"]) }
+
+fn shows_ending(tab: BrowserTab, trial: Str, card: Str) -> Bool {
+  tab.address() == "/?trial={trial}" and tab.is_disabled("To the end") and cards(tab).has(card)
+}
+
+fn saved_theories(tab: BrowserTab) -> Text {
+  tab.stored(:local, "narwhal-theories") else panic("no theory was saved")
+}
+
+// Each theory's number, newest first, with an x if it's crossed out.
+fn listed(tab: BrowserTab) -> List<Text> {
+  tab.texts(css(".standing .idea")).map(idea => Text(idea.cut('.').0))
+    + tab.texts(css(".crossed-out .idea")).map(idea => "{idea.cut('.').0}x")
+}
+
+test "a crossed-out theory shows its ending, and one Undo brings back what was there" {
+  set_time_limit(120s)
+  tab = after_a_and_b()
+  saved = saved_theories(tab)
+  expect tab.texts(css(".theories button")) == ["Show me", "Show me"]
+  expect tab.count(css(".theories li:last-child button")) == 0
+  tab.click("Show me theory 1")
+  expect shows_ending(tab, trial_a, ending_a)
+  expect tab.value("Crack no.") == "153" and cards(tab)[0] == "Agnes nothing on"
+  expect tab.texts(css(".eureka")) == ["Aha! {larder}"]
+  expect listed(tab) == ["2", "1x", "0x"] and saved_theories(tab) == saved
+  tab.click("Copy link")
+  expect tab.copied() is some(link) and link.ends_with("/?trial={trial_a}")
+  tab.click("Undo")
+  expect tab.address() == "/?trial={trial_b}" and tab.value("Distance swum") == "0"
+  expect tab.is_disabled("Undo")
+}
+
+test "the picture, the cards and the notes are just as they were when the theory was written" {
+  set_time_limit(120s)
+  tab = finish_each(["/?trial=2718-dceab-_c__edbe_bacecea"])
+  parts = css(".name-card, .gauge, .observations li, .plate")
+  (words, boxes) = (tab.texts(parts), tab.bounding_boxes(css("#stage .piece")))
+  tab.visit("/?trial={trial_b}")
+  tab.click("To the end")
+  tab.click("Show me theory 1")
+  tab.scroll_by("Show me theory 1", 0.0, -2000.0)
+  expect tab.texts(parts) == words and tab.bounding_boxes(css("#stage .piece")) == boxes
+}
+
+test "a look at the trial that's already set up confirms nothing, and leaves nothing to undo" {
+  set_time_limit(120s)
+  tab = after_a_and_b()
+  tab.click("To the start")
+  for _ in 0..2 { tab.click("Show me theory 2") }
+  expect shows_ending(tab, trial_b, ending_b) and tab.is_disabled("Undo")
+  expect not tab.has_text(css(".theories"), "Same result")
+  tab.click("Swim again")
+  wait(25s)
+  expect tab.is_visible("Same result 2 times running. Science!")
+}
+
+test "a look stops the swim, and nothing is written until they've been back to the start" {
+  set_time_limit(120s)
+  tab = after_a_and_b()
+  saved = saved_theories(tab)
+  tab.click("Swim again")
+  wait(2s)
+  tab.click("Show me theory 1")
+  wait(10s)
+  expect shows_ending(tab, trial_a, ending_a) and tab.is_visible("Swim again")
+  for control in ["To the end", "Carry on"] {
+    tab.type("Distance swum", "1632")
+    tab.click(control)
+    wait(15s)
+    expect shows_ending(tab, trial_a, ending_a) and saved_theories(tab) == saved
+  }
+
+  tab.click("To the start")
+  tab.click("To the end")
+  expect listed(tab) == ["3", "2x", "1x", "0x"]
+}
+
+test "a theory whose trial can't be read has no button, and the keyboard works another's" {
+  set_time_limit(120s)
+  tab = after_a_and_b()
+  damaged = saved_theories(tab).replace(trial_a, each("", "153-abc"))
+  tab.store(:local, "narwhal-theories", damaged)
+  tab.reload()
+  expect listed(tab) == ["2", "1x", "0x"] and tab.count(css(".theories button")) == 1
+  tab.focus("Move Agnes")
+  tab.press("tab")
+  tab.press("enter")
+  expect shows_ending(tab, trial_b, ending_b) and tab.is_focused("Show me theory 2")
+}
+
+test "of two theories about one trial, the headline gives the one that's being looked at" {
+  set_time_limit(120s)
+  tab = finish_each([trial_a, trial_b, trial_a].map(trial => "/?trial={trial}"))
+  latest = tab.texts(css(".eureka"))
+  expect latest != ["Aha! {larder}"]
+  tab.click("Show me theory 1")
+  expect tab.texts(css(".eureka")) == ["Aha! {larder}"]
+  tab.type("Distance swum", "1632")
+  tab.click("To the end")
+  expect tab.texts(css(".eureka")) == ["Aha! {larder}"]
+  tab.click("To the start")
+  tab.click("To the end")
+  expect tab.texts(css(".eureka")) == latest
+}
+
+test "a change after a look is a new trial, with a theory of its own" {
+  set_time_limit(120s)
+  tab = after_a_and_b()
+  tab.click("Show me theory 1")
+  tab.click("Undress all")
+  tab.click("To the end")
+  expect tab.texts(css(".standing .idea")) == ["3. It is their day off."]
+  expect tab.texts(css(".eureka")) == ["Aha! It is their day off."]
+}
+
+test "a theory from another tab can be shown at once, and keeps its headline when it's dropped" {
+  set_time_limit(120s)
+  watcher = open_tab("/?trial={trial_b}")
+  writer = finish_each(["/?trial={trial_a}"])
+  watcher.click("Show me theory 1")
+  expect shows_ending(watcher, trial_a, ending_a)
+  writer.click("Undress all")
+  for _ in 0..7 {
+    writer.click("Another crack")
+    writer.click("To the end")
+  }
+
+  expect listed(watcher) == ["8", "7x", "6x", "5x", "4x", "3x", "2x", "0x"]
+  expect watcher.texts(css(".eureka")) == ["Aha! {larder}"]
+}
+
+test "a look puts down the thing that's in hand" {
+  tab = finish_each(["/?trial={trial_a}"])
+  tab.click("carrot")
+  expect tab.is_visible("Give to Dot")
+  tab.click("Show me theory 1")
+  expect shows_ending(tab, trial_a, ending_a) and not tab.is_visible("Give to Dot")
+}
