@@ -1,6 +1,6 @@
 // A theory's Show me button.
 import test_tabs { BrowserTab, css, open_tab, wait }
-import ./visit { cards }
+import ./visit { cards, open_on_touch_screen }
 
 with test_tabs
 
@@ -161,4 +161,43 @@ test "a look puts down the thing that's in hand" {
   expect tab.is_visible("Give to Dot")
   tab.click("Show me theory 1")
   expect shows_ending(tab, trial_a, ending_a) and not tab.is_visible("Give to Dot")
+}
+
+// On a phone, the margin covers the bottom of the window.
+fn is_picture_in_sight(tab: BrowserTab, bottom: F64) -> Bool {
+  picture = tab.bounding_box(css(".frame"))
+  picture.y >= 0.0 and picture.y + picture.height <= bottom
+}
+
+fn scroll_past_picture(tab: BrowserTab) {
+  tab.scroll_by(css("h1"), 0.0, 1000.0)
+  picture = tab.bounding_box(css(".frame"))
+  expect picture.y + picture.height < 0.0
+}
+
+test "a tap on a phone scrolls the picture into sight, and leaves another tab as it was" {
+  set_time_limit(120s)
+  first = after_a_and_b()
+  phone = open_on_touch_screen("/?trial=9999-abcde-________________", 390, 800)
+  for (number, trial, ending) in [(2, trial_b, ending_b), (1, trial_a, ending_a)] {
+    scroll_past_picture(phone)
+    phone.tap("Show me theory {number}")
+    expect is_picture_in_sight(phone, phone.bounding_box(css("#margin")).y)
+    expect shows_ending(phone, trial, ending) and shows_ending(first, trial_b, ending_b)
+  }
+
+  expect not phone.overflows_horizontally(css("html"))
+}
+
+test "on a desktop, the page scrolls only if the picture is out of sight" {
+  set_time_limit(120s)
+  tab = after_a_and_b()
+  tab.resize(1280, 1000)
+  top = tab.bounding_box(css("main")).y
+  tab.click("Show me theory 1")
+  expect tab.bounding_box(css("main")).y == top
+  tab.resize(1280, 500)
+  scroll_past_picture(tab)
+  tab.press_in("Show me theory 2", "enter")
+  expect is_picture_in_sight(tab, 500.0) and shows_ending(tab, trial_b, ending_b)
 }

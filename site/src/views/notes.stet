@@ -73,10 +73,19 @@ view Entry(theory: Theory, is_crossed_out: Bool) {
     }
     if theory.setup() is not none {
       <div class="buttons">
-        <button aria-label="Show me theory {theory.number}" on.click={trial.show_evidence(theory)}>
+        <button aria-label="Show me theory {theory.number}" on.click={show(theory)}>
           <Hand text="Show me"/>
         </button>
       </div>
     }
   </li>
+}
+
+// The scroll waits for the drawing, since the heading and the cards may change their height.
+action show(theory: Theory) {
+  restart if running
+
+  trial.show_evidence(theory)
+  await next_draw()
+  Window.scroll_into_view("picture")
 }
