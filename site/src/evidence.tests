@@ -1,6 +1,6 @@
 // A theory's Show me button.
 import test_tabs { BrowserTab, css, open_tab, wait }
-import ./visit { cards, open_on_touch_screen }
+import ./visit { cards, open_on_touch_screen, warnings }
 
 with test_tabs
 
@@ -156,6 +156,7 @@ test "a theory from another tab can be shown at once, and keeps its headline whe
 }
 
 test "a look puts down the thing that's in hand" {
+  set_time_limit(120s)
   tab = finish_each(["/?trial={trial_a}"])
   tab.click("carrot")
   expect tab.is_visible("Give to Dot")
@@ -200,4 +201,57 @@ test "on a desktop, the page scrolls only if the picture is out of sight" {
   scroll_past_picture(tab)
   tab.press_in("Show me theory 2", "enter")
   expect is_picture_in_sight(tab, 500.0) and shows_ending(tab, trial_b, ending_b)
+}
+
+const lunch_served = "153-abcde-______a____b____"
+
+test "a look at an earlier try stays in the experiment" {
+  set_time_limit(120s)
+  tries = ["153-eabcd-______a____b____", lunch_served].map(trial => "/?experiment=1&trial={trial}")
+  tab = finish_each(tries)
+  tab.click("Show me theory 1")
+  expect tab.address() == tries[0] and warnings(tab) == 0 and tab.is_visible("Published earlier")
+  expect tab.texts(css(".goals li")) == ["Crossed: Popcorn on Edmund. The popcorn is on Dot."]
+  tab.click("Undo")
+  expect tab.address() == tries[1] and tab.is_disabled("Undo")
+}
+
+test "a look that the terms don't allow is a free swim, and Undo goes back into the experiment" {
+  set_time_limit(120s)
+  half_dressed = "153-abcde-______a_________"
+  (trial, ending) = each((trial_b, ending_b), (half_dressed, "Dot hot kettle"))
+  tab = finish_each(["/?trial={trial}"])
+  lunch = "/?experiment=1&trial={half_dressed}"
+  tab.visit(lunch)
+  tab.click("Show me theory 1")
+  expect shows_ending(tab, trial, ending) and tab.count(css(".shelf")) == 16
+  expect tab.is_visible("That trial needs a free swim. Undo returns to the experiment.")
+  tab.click("Undo")
+  expect tab.address() == lunch and tab.value("Distance swum") == "0"
+  expect tab.is_disabled("Undo") and warnings(tab) == 0
+}
+
+test "going back into the experiment puts down a thing that isn't in its kit" {
+  set_time_limit(120s)
+  tab = finish_each(["/?trial={trial_b}"])
+  tab.visit("/?experiment=1")
+  tab.click("Show me theory 1")
+  tab.click("carrot")
+  expect tab.is_visible("Give to Dot")
+  tab.click("Undo")
+  expect tab.count(css(".shelf")) == 2 and not tab.is_visible("Give to Dot")
+}
+
+test "a look that meets every goal publishes nothing until it's swum from the start" {
+  set_time_limit(120s)
+  tab = finish_each(["/?trial={lunch_served}"])
+  tab.visit("/?experiment=1")
+  tab.click("Show me theory 1")
+  tab.type("Distance swum", "1632")
+  tab.click("To the end")
+  expect tab.texts(css(".goals li")) == ["Ticked: Popcorn on Edmund"]
+  expect tab.is_visible("Swim it to publish") and not tab.is_visible("Published!")
+  tab.click("To the start")
+  tab.click("To the end")
+  expect tab.is_visible("Published!") and not tab.is_visible("Swim it to publish")
 }

@@ -51,6 +51,13 @@ task let_go_when_they_leave {
   let_go()
 }
 
+// Undo may return to an experiment whose margin doesn't offer what's in hand.
+task let_go_outside_the_kit {
+  run while @held is some(item) and trial.experiment is some(open) and not open.kit().has(item)
+
+  let_go()
+}
+
 // Narwhals are only dressed at the wide end.
 fn pick_up(item: Item) {
   trial.wind_to(0)

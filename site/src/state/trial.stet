@@ -23,7 +23,7 @@ var attempt = address.follow().0
 pub var is_playing = false
 var is_written_up = false
 var history = undo.History<(Experiment?, Setup)>.new()
-var last_refusal: Breach? = none
+var last_warning = ""
 
 // The theory whose evidence is being looked at, until the narwhals go back to the start.
 var shown_theory: Theory? = none
@@ -62,10 +62,12 @@ pub fn leave_experiment() {
 pub fn show_evidence(theory: Theory) {
   shown = theory.setup() else return
   ending = Attempt.ending(@experiment, shown)
-  if shown != @setup or ending.experiment != @experiment { @history.record((@experiment, @setup)) }
+  is_leaving = ending.experiment != @experiment
+  if shown != @setup or is_leaving { @history.record((@experiment, @setup)) }
   line_up(ending)
   @is_written_up = true
   @shown_theory = theory
+  if is_leaving { show_warning("That trial needs a free swim. Undo returns to the experiment.") }
 }
 
 pub fn give(item: Item, wearer: Narwhal?) { change(next => next.give(item, wearer)) }
@@ -111,7 +113,7 @@ fn change(make_change: fn(edit Setup)) {
 
 fn line_up(take next: Attempt) {
   pause()
-  show_refusal.stop()
+  show_warning.stop()
   @attempt = next
   begin_afresh()
   router.replace(link())
@@ -124,14 +126,15 @@ fn begin_afresh() {
 
 // A drag along the map is refused many times over, so only one reason shows at a time.
 fn refuse(breach: Breach) {
-  if not show_refusal.running or @last_refusal != breach { show_refusal(breach) }
+  reason = wording.reason(breach)
+  if not show_warning.running or @last_warning != reason { show_warning(reason) }
 }
 
-action show_refusal(breach: Breach) {
+action show_warning(warning: Text) {
   restart if running
 
-  @last_refusal = breach
-  _ = await toasts.show_with_button(wording.reason(breach), "OK", kind: :warning, duration: 5s)
+  @last_warning = warning
+  _ = await toasts.show_with_button(warning, "OK", kind: :warning, duration: 5s)
 }
 
 pub fn play() {

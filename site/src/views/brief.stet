@@ -35,6 +35,8 @@ view Standing(experiment: Experiment) {
   <div aria-live="polite">
     if journal.published.has(experiment) {
       if @has_missed { <Hand text="Published earlier"/> } else { <Stamp/> }
+    } else if trial.is_over and not @has_missed {
+      <Hand text="Swim it to publish"/>
     }
   </div>
 }
