@@ -28,6 +28,8 @@ pub fn Theories.about(self, setup: Setup) -> Theory? {
 
 // Running the same trial again gives the same result, which confirms the theory.
 pub fn Theories.explain(edit self, swim: Swim) {
+  claim @newest_first.first() is some(theory) and theory.trial == code.encode(swim.setup)
+
   trial = code.encode(swim.setup)
   if @newest_first.first()?.trial == trial {
     @newest_first[0].replications = @newest_first[0].replications.saturating_add(1)

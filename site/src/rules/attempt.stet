@@ -38,6 +38,12 @@ pub fn Attempt.opening(experiment: Experiment) -> Attempt {
 
 // A trial at its finish. It's in the experiment if it could be swum there, and otherwise free.
 pub fn Attempt.ending(experiment: Experiment?, setup: Setup) -> Attempt {
+  claim result.swim.setup == setup and result.swim.swum == finish
+  claim every it: Experiment {
+    (result.experiment == it)
+      == (experiment == it and terms.are_kept(it, setup) and terms.is_dressed(it, setup))
+  }
+
   var swim = Swim(setup)
   swim.seek(finish)
   Attempt(experiment, setup).check_ready() catch _ { return Attempt { experiment: none, swim } }

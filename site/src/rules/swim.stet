@@ -110,6 +110,12 @@ pub proof fn a_new_swim_is_straight(setup: Setup) {
   claim if Swim(setup) returns swim { is_straight_swim(swim) }
 }
 
+pub proof fn a_setup_has_one_ending(first: Swim, second: Swim) {
+  require is_straight_swim(first) and is_straight_swim(second)
+  require first.setup == second.setup and first.is_over() and second.is_over()
+  claim if straight_swim(first.setup, finish) returns _ { identical(first, second) }
+}
+
 pub spec fn is_straight_swim(swim: Swim) -> Bool {
   if straight_swim(swim.setup, swim.swum) returns straight { identical(swim, straight) }
 }

@@ -59,7 +59,11 @@ pub fn leave_experiment() {
   line_up(Attempt.free(@setup))
 }
 
+// It's only a look, so the swim counts as written up already.
 pub fn show_evidence(theory: Theory) {
+  claim never uses notebook.explain
+  claim never uses Storage.set
+
   shown = theory.setup() else return
   ending = Attempt.ending(@experiment, shown)
   is_leaving = ending.experiment != @experiment
@@ -67,7 +71,9 @@ pub fn show_evidence(theory: Theory) {
   line_up(ending)
   @is_written_up = true
   @shown_theory = theory
-  if is_leaving { show_warning("That trial needs a free swim. Undo returns to the experiment.") }
+  if is_leaving {
+    show_warning("That trial needs a free swim. Undo returns to the experiment.")
+  }
 }
 
 pub fn give(item: Item, wearer: Narwhal?) { change(next => next.give(item, wearer)) }
