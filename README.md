@@ -110,9 +110,10 @@ all but the first have a thing that a narwhal has signed for. The line is free, 
 
 Whatever would break a term is refused with its reason, and changes nothing. **Surprise me** deals the
 whole kit within the terms, and **Undress all** leaves the signed thing. **Free swim** leaves the
-experiment, keeping the crack, the line and the outfits. **Undo** stops at the last opening or leaving.
+experiment, keeping the crack, the line and the outfits. **Undo** stops at the last opening or leaving,
+unless it was **Show me** that left.
 
-At the finish, each goal is ticked, or crossed with what happened instead. If all are ticked, the
+At the finish, each goal is ticked, or crossed with what happened instead. If a swim ticks them all, the
 experiment is stamped "Published!". The browser keeps the stamps, tabs share them, and a later failure
 removes none.
 
@@ -172,12 +173,32 @@ the earlier ones back, at the start.
 - **Show me** shows exactly the ending that the theory's swim had.
 - Looking never changes the theories.
 
+**Proved,** for every outfit, line and crack:
+
+- A theory holds the trial of the swim that it was written about, and that never reads back as a
+  different crack, line or outfit.
+- The ending that's worked out for a trial is the one that any swim of it had, however that was paused
+  or wound, in an experiment or out of one.
+- That ending stays in the open experiment exactly when it keeps the terms, with the whole kit worn.
+- Bringing it back writes no theory and saves nothing. The compiler checks that it has no way to.
+
+Those proofs have the same limits as the ones above.
+
+**Only tested:**
+
+- That a trial which the page saved can always be read, and that the page shows the ending that was
+  worked out for it.
+- That winding partway back and finishing again leaves the theories and the stamps alone.
+- The button, "Aha!", the scrolling, **Undo**, and theories from another tab.
+
 **Decided here,** where the ticket was silent:
 
 - A look stays in the open experiment if its trial keeps all the terms, with the whole kit worn.
   Otherwise it's shown as a free swim, the page says so, and **Undo** goes back into the experiment.
-- A look isn't a swim, so it publishes nothing, even if it meets every goal.
+- A look isn't a swim, so it publishes nothing. If it meets every goal of an experiment that has no
+  stamp yet, the page says "Swim it to publish".
 - A theory doesn't record an experiment, so a look never opens one.
+- The page also scrolls if only part of the picture or its cards is hidden, and no further than it has to.
 
 ## The code
 
