@@ -42,16 +42,19 @@ tried in Chromium.
 - Only steel is stolen, and it lands on the narwhal that has the magnet. It comes from a neighbor,
   unless the magnet has become an electromagnet. The magnet itself never leaves its narwhal.
 - A thing only gets narrower when it has popped off and is speared, and then by the amounts below. It
-  only changes form by one of the listed reactions, whose cause is on the same narwhal.
+  only changes form by one of the eleven reactions, whose cause is on the same narwhal.
 - Dressing the narwhals never changes the line or the crack, and moving one never changes an outfit.
 - Pausing a swim, or winding it either way, leaves it just as if it had been swum straight through.
 - Making a crack and swimming it always end, and nothing in rules/ can panic, even on a damaged link.
   No crack has less than 66 cm of room.
 
-Those proofs are about the rules' numbers, and suppose that memory doesn't run out. They stop short of
-the picture, the notes and the controls, which aren't proved free of panics. They take the room, each
-narwhal's position and the tables of items and reactions as given. They say when a theft or a reaction
-may happen, and not that it does. They'd let a crumpled thing swell back to its full width.
+The room is the width of the water at that spot. The proofs have these limits:
+
+- They're about the rules' numbers, and suppose that memory doesn't run out. They don't cover the
+  picture, the notes or the controls, which aren't proved free of panics.
+- They take the room, each narwhal's position and the tables of items and reactions as given.
+- They say when a theft or a reaction may happen, and not that it does.
+- They don't rule out a crumpled thing swelling back to its full width.
 
 **Only tested:**
 
@@ -175,21 +178,22 @@ the earlier ones back, at the start.
 
 **Proved,** for every outfit, line and crack:
 
-- A theory holds the trial of the swim that it was written about, and that never reads back as a
-  different crack, line or outfit.
-- The ending that's worked out for a trial is the one that any swim of it had, however that was paused
-  or wound, in an experiment or out of one.
-- That ending stays in the open experiment exactly when it keeps the terms, with the whole kit worn.
-- Bringing it back writes no theory and saves nothing. The compiler checks that it has no way to.
+- When a theory is written or confirmed, it holds that swim's trial: its crack, line and outfits.
+- A trial that's been written down never reads back as a different one.
+- A trial has just one ending, however it's paused or wound, in an experiment or out of one.
+- That ending stays in the open experiment exactly when the trial keeps the terms, with the whole kit
+  worn.
+- The step that brings back the ending writes no theory and saves nothing.
 
 Those proofs have the same limits as the ones above.
 
 **Only tested:**
 
-- That a trial which the page saved can always be read, and that the page shows the ending that was
-  worked out for it.
-- That winding partway back and finishing again leaves the theories and the stamps alone.
-- The button, "Aha!", the scrolling, **Undo**, and theories from another tab.
+- That a theory keeps its trial as later ones are written, and that the saved trial can always be read.
+- That the page shows the ending of the theory whose button was pressed.
+- That the rest of a look leaves the theories and the stamps alone. That's whatever else the button
+  does, and winding partway back and finishing again.
+- "Aha!", the scrolling, **Undo**, and theories from another tab.
 
 **Decided here,** where the ticket was silent:
 
