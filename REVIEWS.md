@@ -1,5 +1,62 @@
 # Reviews
 
+## 2027-01-08, at 764f306
+
+A second look at the same code, mostly at dressing, the crack's number and the experiments. Three small
+bugs, all in the controls. None loses saved work. The earlier review's bug and questions, below, are
+still open.
+
+### Bug 1: after typing a crack's number, the first press of Swim again does nothing
+
+- **Input.** Finish `?trial=153-abcde-a___c_bc________`. Type 42 over the crack's number, without
+  Enter, and click or tap the words **Swim again**.
+- **The right answer.** The narwhals swim crack 42. They do if the same is done before any swim, or if
+  the press is on the button's edge, clear of its words.
+- **What it did.** The crack became 42, but the narwhals stayed at the start until a second press. That
+  happened every time, by mouse at 1280 by 800 and by finger at 390 by 800, and with **Carry on** too.
+- **Show me can lose its click too.** At 1280 by 800, finish `?trial=357-dbcae-deaaaaceeadaecce`, type
+  42, and click theory 1's **Show me**. The button moved 26 pixels during the click, and the page
+  showed crack 42 at the start, in place of the ending in crack 357.
+
+### Bug 2: on a touch screen, the map swims the old crack under the new number
+
+- **Input.** At 390 by 800, open `?trial=153-abcde-a___c_bc________`. Type 42 over the crack's number,
+  without Enter, and drag a finger along the map, which is just below, to its end.
+- **The right answer.** Crack 42 is swum, as it is with a mouse, and Edmund ends with three things. The
+  number beside the map should be that of the crack that's being swum.
+- **What it did.** The page said "Crack no. 42", but swam crack 153. Edmund ended with four things, and
+  theory 1 was written about that. The next tap, on the Theories heading, threw the ending away for
+  crack 42 at the start.
+
+### Bug 3: a thing that's dropped after scrolling goes to the wrong narwhal
+
+- **Input.** In a window of 700 by 600, open `?trial=153-abcde-a___c_bc________`, and drag the wig over
+  Agnes with the mouse. Turn the wheel 480 pixels down, which brings Dot under it, and let go without
+  moving the mouse.
+- **The right answer.** Dot gets the wig, since it was dropped on Dot.
+- **What it did.** Agnes got it, though she had scrolled out of sight. Moving the mouse one pixel before
+  letting go gives it to Dot.
+- **In a wide window, it can take a thing off.** At 1280 by 560, open
+  `?trial=153-abcde-a___c_bc_______e`, and scroll down 500 pixels. Drag the carrot onto the notes, turn
+  the wheel back up until Clive is under it, and let go. It went from Edmund to the margin.
+
+### What was tried
+
+All on the released page in Chromium, with simulated touch. Nothing else was found.
+
+- 436 random trials of the six experiments, 13 of which published. The ticks, the stamp, what happened
+  instead, the close-up's legend and the theory's evidence all agreed with the cards, the inventory
+  and the observations.
+- 135 drags of a thing out of a finished picture, by mouse and finger. Cards moved by mouse, finger and
+  key, also during a swim. A second finger during a drag, turning the phone during a swim, and Escape.
+- Stamps through a reload or a closed tab just after the finish, storage that's blocked or cleared
+  while the page is open, and Back after another tab has published. A reload within 20 ms asks first,
+  and can lose the stamp if the player leaves anyway.
+- Dark mode, forced colors, large text, an Arabic locale, a phone on its side, widths of 320 and 821,
+  and **Copy link** from a subfolder.
+- All sixteen things on a processor slowed four times, which took 20 s to swim. Memory stayed level
+  over 150 swims.
+
 ## 2027-01-08, at e1ed4f6
 
 One small bug, on touch screens. None was found in the rules, in **Show me** itself or in the
