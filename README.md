@@ -84,6 +84,8 @@ The room is the width of the water at that spot. The proofs have these limits:
   `?trial=357-dbcae-deaaaaceeadaecce`.
 - The picture keeps its size, so a short screen may have to be scrolled.
 - Tests are enough for what's listed above as only tested.
+- Saved theories that were edited into a shape that the page never writes may be set aside whole.
+- Two tabs that finish within a few hundredths of a second may lose one of their two theories.
 
 **Decided here,** where the brief is silent:
 
@@ -195,13 +197,17 @@ Those proofs have the same limits as the ones above.
   does, and winding partway back and finishing again.
 - "Aha!", the scrolling, **Undo**, and theories from another tab.
 
-**Decided here,** where the ticket was silent:
+**Decided by the owner:**
 
-- A look stays in the open experiment if its trial keeps all the terms, with the whole kit worn.
-  Otherwise it's shown as a free swim, the page says so, and **Undo** goes back into the experiment.
+- A look stays in the open experiment only if its trial keeps all the terms, with the whole kit worn.
+  Otherwise it's shown as a free swim, and the page says so.
+- **Undo** then goes back into the experiment.
 - A look isn't a swim, so it publishes nothing. If it meets every goal of an experiment that has no
   stamp yet, the page says "Swim it to publish".
 - A theory doesn't record an experiment, so a look never opens one.
+
+**Decided here,** where the ticket was silent:
+
 - The page also scrolls if only part of the picture or its cards is hidden, and no further than it has to.
 
 ## The code
