@@ -1,14 +1,11 @@
 // A theory's Show me button.
 import test_tabs { BrowserTab, css, open_tab, wait }
-import ./visit { cards, open_on_touch_screen, warnings }
+import ./visit {
+  cards, ending_a, ending_b, larder, listed, open_on_touch_screen, shows_ending, trial_a, trial_b,
+  warnings,
+}
 
 with test_tabs
-
-const trial_a = "153-abcde-a___c_bc________"
-const trial_b = "21-edcba-_e______bc__d___"
-const ending_a = "Edmund tutu, sombrero, inflated glove, hot kettle"
-const ending_b = "Bjorn magnet, expensive thermometer, squid, Viking helmet"
-const larder = "The narwhal at the back is the pod's larder."
 
 fn finish_each(addresses: [Text]) -> BrowserTab {
   tab = open_tab(addresses[0])
@@ -24,18 +21,8 @@ fn finish_each(addresses: [Text]) -> BrowserTab {
 
 fn after_a_and_b() -> BrowserTab { finish_each(["/?trial={trial_a}", "/?trial={trial_b}"]) }
 
-fn shows_ending(tab: BrowserTab, trial: Str, card: Str) -> Bool {
-  tab.address() == "/?trial={trial}" and tab.is_disabled("To the end") and cards(tab).has(card)
-}
-
 fn saved_theories(tab: BrowserTab) -> Text {
   tab.stored(:local, "narwhal-theories") else panic("no theory was saved")
-}
-
-// Each theory's number, newest first, with an x if it's crossed out.
-fn listed(tab: BrowserTab) -> List<Text> {
-  tab.texts(css(".standing .idea")).map(idea => Text(idea.cut('.').0))
-    + tab.texts(css(".crossed-out .idea")).map(idea => "{idea.cut('.').0}x")
 }
 
 test "a crossed-out theory shows its ending, and one Undo brings back what was there" {

@@ -1,9 +1,15 @@
 // Steps and questions that the page tests share.
-import test_tabs { BoundingBox, BrowserTab, css, open_blank_tab, open_tab }
+import test_tabs { BoundingBox, BrowserTab, css, open_blank_tab, open_tab, wait }
 import ./rules/code
 import ./rules/samples { dressed }
 import ./rules/setup { Narwhal }
 import ./rules/wardrobe { Item }
+
+pub const trial_a = "153-abcde-a___c_bc________"
+pub const trial_b = "21-edcba-_e______bc__d___"
+pub const ending_a = "Edmund tutu, sombrero, inflated glove, hot kettle"
+pub const ending_b = "Bjorn magnet, expensive thermometer, squid, Viking helmet"
+pub const larder = "The narwhal at the back is the pod's larder."
 
 pub fn open_with(outfits: [(Item, Narwhal)]) -> BrowserTab {
   open_tab("/?trial={code.encode(dressed(outfits))}")
@@ -15,6 +21,90 @@ pub fn open_on_touch_screen(address: Str, width: Int, height: Int) -> BrowserTab
   tab.resize(width, height)
   tab.visit(address)
   tab
+}
+
+// A touch screen, which is worked by a finger, or else a window that's worked by a mouse.
+pub data Device { width: Int, height: Int, is_touched: Bool = false }
+
+pub const phone = Device { width: 390, height: 800, is_touched: true }
+pub const desktop = Device { width: 1280, height: 800 }
+
+pub fn open_on(device: Device, address: Str) -> BrowserTab {
+  tab = open_blank_tab()
+  if device.is_touched { tab.add_touch_screen() }
+  tab.resize(device.width, device.height)
+  tab.visit(address)
+  tab.set_frame_rate(4)
+  tab
+}
+
+pub fn finish_on(device: Device, trials: [Str]) -> BrowserTab {
+  tab = open_on(device, "/?trial={trials[0]}")
+  for index, trial in trials {
+    if index > 0 { tab.visit("/?trial={trial}") }
+    if device.is_touched { tab.tap("To the end") } else { tab.click("To the end") }
+  }
+
+  tab
+}
+
+// In pixels from the window's top left corner.
+pub data Spot { x: F64, y: F64 }
+
+pub fn Spot.plus(self, right: F64, down: F64) -> Spot { Spot { x: @x + right, y: @y + down } }
+
+// `across` and `down` are shares of the target's width and height.
+pub fn spot_on(tab: BrowserTab, target: Str, across: F64 = 0.5, down: F64 = 0.5) -> Spot {
+  box = tab.bounding_box(target)
+  Spot { x: box.x + box.width * across, y: box.y + box.height * down }
+}
+
+pub fn scrolled(tab: BrowserTab) -> F64 { -tab.bounding_box(css("body")).y }
+
+// Scrolls the target's middle toward that height in the window, and says where it ended up.
+pub fn scroll_until(tab: BrowserTab, target: Str, y: F64) -> Spot {
+  tab.scroll_by(css("main"), 0.0, spot_on(tab, target).y - y)
+  spot_on(tab, target)
+}
+
+pub fn Device.down(self, tab: BrowserTab, at: Spot) {
+  if @is_touched {
+    tab.finger_down(css("body"), at.x, at.y + scrolled(tab))
+  } else {
+    @move(tab, at)
+    tab.pointer_down()
+  }
+}
+
+pub fn Device.move(self, tab: BrowserTab, to: Spot) {
+  y = to.y + scrolled(tab)
+  if @is_touched {
+    tab.finger_move(css("body"), to.x, y)
+  } else {
+    tab.point_at(css("body"), to.x, y)
+  }
+}
+
+pub fn Device.up(self, tab: BrowserTab) {
+  if @is_touched { tab.finger_up() } else { tab.pointer_up() }
+}
+
+pub fn Device.press(self, tab: BrowserTab, at: Spot) {
+  @down(tab, at)
+  wait(50ms)
+  @up(tab)
+}
+
+pub fn Device.slide(self, tab: BrowserTab, from: Spot, to: Spot) {
+  @down(tab, from)
+  @move(tab, to)
+  @up(tab)
+}
+
+// How far the picture shows them to have swum.
+pub fn swum(tab: BrowserTab) -> Int {
+  shift = tab.attribute(css("#stage .ice"), "transform") else panic("the ice has no position")
+  -(shift.cut('(').1?.cut(' ').0.to_int() else panic("{shift} isn't a distance"))
 }
 
 pub fn drag(tab: BrowserTab, target: Str, to_selector: Str) {
@@ -38,6 +128,16 @@ pub fn wearer(tab: BrowserTab, item: Item) -> List<Text> {
 }
 
 pub fn cards(tab: BrowserTab) -> List<Text> { tab.texts(css(".name-card")) }
+
+pub fn shows_ending(tab: BrowserTab, trial: Str, card: Str) -> Bool {
+  tab.address() == "/?trial={trial}" and tab.is_disabled("To the end") and cards(tab).has(card)
+}
+
+// Each theory's number, newest first, with an x if it's crossed out.
+pub fn listed(tab: BrowserTab) -> List<Text> {
+  tab.texts(css(".standing .idea")).map(idea => Text(idea.cut('.').0))
+    + tab.texts(css(".crossed-out .idea")).map(idea => "{idea.cut('.').0}x")
+}
 
 pub fn is_inside(box: BoundingBox, outer: BoundingBox, border: F64 = 0.0) -> Bool {
   outer.x + border <= box.x
