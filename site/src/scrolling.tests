@@ -1,8 +1,9 @@
 // Scrolling never changes the swim, the theories or the stamps.
+import random
 import test_tabs { BrowserTab, css, wait }
 import ./visit {
-  Spot, ending_a, finish_on, larder, listed, open_on, phone, scroll_until, scrolled, shows_ending,
-  spot_on, swum, trial_a, trial_b,
+  Device, desktop, Spot, ending_a, finish_on, larder, listed, open_on, phone, scroll_until,
+  scrolled, shows_ending, spot_on, swum, trial_a, trial_b,
 }
 
 with test_tabs
@@ -54,4 +55,78 @@ test "they swim on through a swipe from the map, and a tap on its middle stops t
   phone.press(tab, spot_on(tab, map))
   wait(1s)
   expect swum(tab) == 1632 and tab.value(map) == "1632" and tab.is_visible("Carry on")
+}
+
+type Stage = at_start | halfway | playing | looking
+
+// A finish from here would write a theory and earn a stamp, unless it's a look.
+fn open_at(device: Device, stage: Stage) -> BrowserTab {
+  tab = finish_on(device, ["153-eabcd-______a____b____"])
+  tab.visit(lunch_served)
+  match stage {
+    :at_start => {}
+    :halfway => tab.type(map, "1632")
+    :playing => tab.click("Let them swim!")
+    :looking => tab.click("Show me theory 1")
+  }
+
+  wait(2s)
+  tab
+}
+
+// No time passes in a scroll, so this holds even for a swim that's playing.
+fn progress(tab: BrowserTab) -> (Int, Text, Text, List<Text>) {
+  notes = tab.texts(css(".go, main > header, .theories, .brief"))
+  (swum(tab), tab.value(map), tab.address(), notes)
+}
+
+test "no scroll changes the swim, the theories or the stamps, wherever it starts" {
+  set_time_limit(300s)
+  (device, stage) = (each(phone, desktop), each(Stage.all))
+  tab = open_at(device, stage)
+  before = progress(tab)
+  var luck = random.new(Int(stage))
+  for part in [
+    ".map", ".map", ".map", ".survey", ".go", "[data-form=kettle]", ".roster", ".theories",
+  ] {
+    _ = scroll_until(tab, css(part), 400.0)
+    from = spot_on(tab, css(part), luck.float(), luck.float())
+
+    // It goes up or down, and leans to one side by less than that.
+    (right, down) = (luck.float() * 180.0 - 90.0, if luck.below(2) == 0 { 100.0 } else { -100.0 })
+    if device.is_touched {
+      device.down(tab, from)
+      device.move(tab, from.plus(right, down))
+      if luck.below(4) == 0 { tab.cancel_touch() } else { device.up(tab) }
+    } else {
+      tab.scroll_by(css(part), right, down)
+    }
+
+    expect progress(tab) == before
+  }
+}
+
+test "a finger's tap or drag along the map winds the swim to the same place as the mouse's" {
+  set_time_limit(120s)
+  tab = open_on(phone, "/?trial={trial_a}")
+  mouse = Device { ..phone, is_touched: false }
+  for (start, end) in [(0.9, 0.9), (0.4, 0.4), (0.1, 0.6), (0.5, 0.99), (0.7, 0.3), (0.8, 0.01)] {
+    var distances = List<Int>()
+    for device in [mouse, phone] {
+      tab.type(map, "0")
+      _ = scroll_until(tab, map, 400.0)
+      device.down(tab, spot_on(tab, map, across: start))
+      if end != start {
+        device.move(tab, spot_on(tab, map, across: end, down: 0.9))
+        distances.push(swum(tab))
+      }
+
+      device.up(tab)
+      distances.push(swum(tab))
+      expect tab.value(map) == "{swum(tab)}"
+    }
+
+    // The slider rounds to whole pixels, of about 13 cm.
+    expect distances.all(distance => (distance - distances[0]).abs() <= 13)
+  }
 }
