@@ -210,6 +210,15 @@ Those proofs have the same limits as the ones above.
 
 - The page also scrolls if only part of the picture or its cards is hidden, and no further than it has to.
 
+## Presses, swipes and drops
+
+A finger winds the swim by tapping the map, or once it has slid more than 16 pixels along it. A touch
+that scrolls the page leaves the swim alone, playing or still.
+
+**These must always hold,** and are only tested:
+
+- Scrolling never changes the swim, the theories or the stamps.
+
 ## The code
 
 | In site/src | Has |

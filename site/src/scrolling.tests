@@ -92,8 +92,9 @@ test "no scroll changes the swim, the theories or the stamps, wherever it starts
     _ = scroll_until(tab, css(part), 400.0)
     from = spot_on(tab, css(part), luck.float(), luck.float())
 
-    // It goes up or down, and leans to one side by less than that.
-    (right, down) = (luck.float() * 180.0 - 90.0, if luck.below(2) == 0 { 100.0 } else { -100.0 })
+    // It goes up or down, and leans toward the middle of the screen by less than that.
+    right = luck.float() * if from.x < F64(device.width) / 2.0 { 90.0 } else { -90.0 }
+    down = if luck.below(2) == 0 { 100.0 } else { -100.0 }
     if device.is_touched {
       device.down(tab, from)
       device.move(tab, from.plus(right, down))

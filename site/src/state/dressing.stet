@@ -3,10 +3,8 @@ import page
 import extra/sortable/dragging
 import ../rules/setup { Narwhal }
 import ../rules/wardrobe { Item }
+import ./screen { wobble }
 import ./trial
-
-// How many pixels a finger or a mouse may stray without meaning to go anywhere.
-const wobble = 16.0
 
 pub var held: Item? = none
 var pressed_at = dragging.Point { x: 0.0, y: 0.0 }

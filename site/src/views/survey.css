@@ -36,6 +36,7 @@ label input {
   appearance: none;
   opacity: 0;
   cursor: ew-resize;
+  touch-action: pan-y;
 }
 
 .map input::-webkit-slider-thumb { width: 30.3cqw; height: 7cqw; appearance: none; }

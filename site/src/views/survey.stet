@@ -7,14 +7,14 @@ import ../ink/point { Point }
 import ../ink/staging
 import ../rules/piece { Distance, finish }
 import ../rules/setup { Seed, last_rank, max_seed }
+import ../state/screen { wobble }
 import ../state/trial
 import ./hand { Caption, Hand }
 
 const map_length = F64(finish) + staging.width
+const step = 4
 
 pub view Survey() {
-  live swum: Distance = trial.swim.swum
-
   <div class="survey">
     <SeedChooser/>
     <div class="map">
@@ -23,7 +23,7 @@ pub view Survey() {
         for squeeze in trial.crack.squeezes {
           <Caption class="gap" text="{squeeze.gap}" at={Point(F64(squeeze.x), -128.0)} size={3.2}/>
         }
-        <g transform="translate({@swum} 0)">
+        <g transform="translate({trial.swim.swum} 0)">
           <rect
             class="window inked"
             x="4"
@@ -40,17 +40,56 @@ pub view Survey() {
           }
         </g>
       </svg>
-      <input
-        type="range"
-        aria-label="Distance swum"
-        min="0"
-        max="{finish}"
-        step="4"
-        value={@swum}
-        on.input={trial.wind_to(value)}
-      />
+      <Slider/>
     </div>
   </div>
+}
+
+// The browser moves a slider as soon as a finger lands on it, even one that's about to scroll. So
+// its word is only taken for the mouse and the keys, and a finger is followed here.
+view Slider() {
+  live swum: Distance = trial.swim.swum
+  var is_touched = false
+  var landing: PointerEvent? = none
+  var is_sliding = false
+
+  fn land(event: PointerEvent) {
+    @landing = if event.touch or event.pen { event } else { none }
+    @is_sliding = false
+  }
+
+  fn follow(event: PointerEvent, is_lifting: Bool) {
+    start = @landing else return
+    if event.id != start.id { return }
+    (along, across) = ((event.client_x - start.client_x).abs(), (event.client_y - start.client_y).abs())
+    if along > max(across, wobble) { @is_sliding = true }
+    is_tap = is_lifting and max(along, across) <= wobble
+    if is_lifting { @landing = none }
+    if @is_sliding or is_tap { trial.wind_to(distance_at(event)) }
+  }
+
+  <input
+    type="range"
+    aria-label="Distance swum"
+    min="0"
+    max="{finish}"
+    step="{step}"
+    value={@swum}
+    on.input={if not @is_touched { trial.wind_to(value) }}
+    on.touchstart={@is_touched = true}
+    on.touchend={@is_touched = false}
+    on.touchcancel={@is_touched = false}
+    on.pointerdown={land(event)}
+    on.pointermove={follow(event, is_lifting: false)}
+    on.pointerup={follow(event, is_lifting: true)}
+    on.pointercancel={@landing = none}
+  />
+}
+
+// The distance that centers the dashed window on the pointer.
+fn distance_at(event: PointerEvent) -> Distance {
+  distance = event.x / event.width * map_length - staging.width / 2.0
+  ((distance / F64(step)).round() * F64(step)).to_int_clamped(0, finish)
 }
 
 view SeedChooser() {
