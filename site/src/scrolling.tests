@@ -8,7 +8,6 @@ import ./visit {
 
 with test_tabs
 
-const map = "Distance swum"
 const lunch_served = "/?experiment=1&trial=153-abcde-______a____b____"
 
 fn swipe_up_from_map(tab: BrowserTab, x: F64) {

@@ -10,6 +10,7 @@ pub const trial_b = "21-edcba-_e______bc__d___"
 pub const ending_a = "Edmund tutu, sombrero, inflated glove, hot kettle"
 pub const ending_b = "Bjorn magnet, expensive thermometer, squid, Viking helmet"
 pub const larder = "The narwhal at the back is the pod's larder."
+pub const map = "Distance swum"
 
 pub fn open_with(outfits: [(Item, Narwhal)]) -> BrowserTab {
   open_tab("/?trial={code.encode(dressed(outfits))}")
