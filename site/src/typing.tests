@@ -1,7 +1,8 @@
 // A crack's number that has been typed, without Enter, before something else is pressed or dragged.
-import test_tabs { BrowserTab, css }
+import test_tabs { BrowserTab, css, wait }
 import ./visit {
-  cards, ending_a, map, open_on, phone, scroll_until, shows_ending, spot_on, trial_a,
+  Device, cards, desktop, ending_a, finish_on, map, open_on, phone, scroll_until, shows_ending,
+  spot_on, swum, trial_a,
 }
 
 with test_tabs
@@ -34,4 +35,66 @@ test "a finger's drag along the map refuses a number that no crack has, and swim
   drag_to_the_end(tab)
   expect tab.value(field) == "153" and tab.is_visible("Cracks are numbered from 1 to 9999.")
   expect shows_ending(tab, trial_a, ending_a)
+}
+
+// All that a press could change, and then each trial that Undo leads back to.
+fn outcome(tab: BrowserTab) -> List<Text> {
+  wait(1s)
+  var seen: List<Text> = [tab.address(), tab.value(field), "{swum(tab)}", tab.value(map)]
+  seen.append(tab.texts(css(".go, .name-card, .theories li, .toast, .lane button, dialog h2")))
+  tab.press("escape")
+  while tab.is_enabled("Undo") {
+    tab.press_in("Undo", "enter")
+    seen.push(tab.address())
+  }
+
+  seen
+}
+
+// Does the same on two pages that are at trial A's finish, but presses Enter first on just one.
+fn expect_as_after_enter(device: Device, typed: Str, act: fn(BrowserTab)) {
+  outcomes = [true, false].map(is_entered => {
+    tab = finish_on(device, [trial_a], browser: "{is_entered}")
+    tab.type(field, typed)
+    if is_entered { tab.press("enter") }
+    act(tab)
+    outcome(tab)
+  })
+
+  expect outcomes[1] == outcomes[0]
+}
+
+table Drag    | from: Str                        | to: Str {
+  along_map   | ".map"                           | ".map .gap:nth-of-type(4)"
+  from_margin | "#shelf-wig"                     | "#lane-dot"
+  from_tusk   | "#stage [data-form=kettle]"      | "#lane-dot"
+  card        | ".roster li:nth-child(3) strong" | ".roster li:nth-child(4)"
+}
+
+test "any drag does just what it would have done after Enter" {
+  set_time_limit(300s)
+  (device, typed) = each((phone, "42"), (phone, "0"), (desktop, "42"))
+  drag = each(Drag.all)
+  expect_as_after_enter(device, typed, tab => {
+    _ = scroll_until(tab, css(drag.to), 400.0)
+    from = spot_on(tab, css(drag.from))
+    device.down(tab, from)
+    wait(1s)
+    device.move(tab, from.plus(20.0, 0.0))
+    expect tab.address().starts_with("/?trial={tab.value(field)}-")
+    device.move(tab, spot_on(tab, css(drag.to)))
+    device.up(tab)
+  })
+}
+
+test "a number that's still being typed isn't taken by a scroll" {
+  set_time_limit(120s)
+  tab = finish_on(phone, [trial_a])
+  tab.type(field, "42")
+  for part in [".map", ".go", ".roster"] {
+    from = scroll_until(tab, css(part), 400.0)
+    phone.slide(tab, from, from.plus(0.0, -130.0))
+    expect shows_ending(tab, trial_a, ending_a)
+    expect tab.value(field) == "42" and tab.is_focused(field)
+  }
 }

@@ -30,8 +30,8 @@ pub data Device { width: Int, height: Int, is_touched: Bool = false }
 pub const phone = Device { width: 390, height: 800, is_touched: true }
 pub const desktop = Device { width: 1280, height: 800 }
 
-pub fn open_on(device: Device, address: Str) -> BrowserTab {
-  tab = open_blank_tab()
+pub fn open_on(device: Device, address: Str, browser: Str = "tab") -> BrowserTab {
+  tab = open_blank_tab(browser: browser)
   if device.is_touched { tab.add_touch_screen() }
   tab.resize(device.width, device.height)
   tab.visit(address)
@@ -39,8 +39,8 @@ pub fn open_on(device: Device, address: Str) -> BrowserTab {
   tab
 }
 
-pub fn finish_on(device: Device, trials: [Str]) -> BrowserTab {
-  tab = open_on(device, "/?trial={trials[0]}")
+pub fn finish_on(device: Device, trials: [Str], browser: Str = "tab") -> BrowserTab {
+  tab = open_on(device, "/?trial={trials[0]}", browser: browser)
   for index, trial in trials {
     if index > 0 { tab.visit("/?trial={trial}") }
     if device.is_touched { tab.tap("To the end") } else { tab.click("To the end") }
