@@ -215,9 +215,13 @@ Those proofs have the same limits as the ones above.
 A finger winds the swim by tapping the map, or once it has slid more than 16 pixels along it. A touch
 that scrolls the page leaves the swim alone, playing or still.
 
+A crack's number that's been typed is taken or refused by the next drag, as if by Enter. A scroll leaves
+it half typed.
+
 **These must always hold,** and are only tested:
 
 - Scrolling never changes the swim, the theories or the stamps.
+- A swim is always in the crack whose number is showing, unless another is being typed.
 
 ## The code
 

@@ -1,25 +1,33 @@
 // A card for each narwhal, which lists what it has, and can be dragged to another place in the
 // line.
-import extra/sortable { Sortable }
+import extra/sortable
 import ../rules/setup { Narwhal }
+import ../state/crack_number
 import ../state/screen
 import ../state/trial
 import ./hand { Hand }
 import ./thing { Thumbnail }
 
 pub view Roster() {
+  live board = sortable.board(
+    [trial.setup.line.list()],
+    narwhal => narwhal,
+    narwhal => Text(narwhal.label),
+    flow: if screen.is_narrow { :down } else { :across },
+    on.move: trial.move(value.id, value.to.index),
+  )
+
+  task enter_number_at_lift {
+    run while @board.holding is not none
+
+    crack_number.enter()
+  }
+
   // The leader is on the right, so that's where the list begins.
   <div class="roster" dir="rtl">
-    <Sortable
-      items={trial.setup.line}
-      id={narwhal => narwhal}
-      name={narwhal => Text(narwhal.label)}
-      label="The line, from its leader"
-      flow={if screen.is_narrow { :down } else { :across }}
-      on.move={trial.move(value.id, value.to.index)}
-    >
+    <sortable.Column board={@board} index={0} label="The line, from its leader">
       view row(narwhal) { <Card narwhal={narwhal}/> }
-    </Sortable>
+    </sortable.Column>
   </div>
 }
 

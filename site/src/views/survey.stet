@@ -1,12 +1,10 @@
 // A map of the whole crack, which is also the slider that winds the swim back and forth.
-import locale
-import unicode
-import widgets/toasts
 import ../ink/ice
 import ../ink/point { Point }
 import ../ink/staging
 import ../rules/piece { Distance, finish }
-import ../rules/setup { Seed, last_rank, max_seed }
+import ../rules/setup { last_rank }
+import ../state/crack_number
 import ../state/screen { wobble }
 import ../state/trial
 import ./hand { Caption, Hand }
@@ -61,11 +59,12 @@ view Slider() {
   fn follow(event: PointerEvent, is_lifting: Bool) {
     start = @landing else return
     if event.id != start.id { return }
-    (along, across) = ((event.client_x - start.client_x).abs(), (event.client_y - start.client_y).abs())
+    (along, across) =
+      ((event.client_x - start.client_x).abs(), (event.client_y - start.client_y).abs())
     if along > max(across, wobble) { @is_sliding = true }
     is_tap = is_lifting and max(along, across) <= wobble
     if is_lifting { @landing = none }
-    if @is_sliding or is_tap { trial.wind_to(distance_at(event)) }
+    if @is_sliding or is_tap { wind_to(distance_at(event)) }
   }
 
   <input
@@ -75,7 +74,7 @@ view Slider() {
     max="{finish}"
     step="{step}"
     value={@swum}
-    on.input={if not @is_touched { trial.wind_to(value) }}
+    on.input={if not @is_touched { wind_to(value) }}
     on.touchstart={@is_touched = true}
     on.touchend={@is_touched = false}
     on.touchcancel={@is_touched = false}
@@ -84,6 +83,11 @@ view Slider() {
     on.pointerup={follow(event, is_lifting: true)}
     on.pointercancel={@landing = none}
   />
+}
+
+fn wind_to(distance: Distance) {
+  crack_number.enter()
+  trial.wind_to(distance)
 }
 
 // The distance that centers the dashed window on the pointer.
@@ -96,31 +100,14 @@ view SeedChooser() {
   <div class="buttons">
     <label>
       <Hand text="Crack no."/>
-      <input inputmode="numeric" value="{trial.setup.seed}" on.change={enter_crack(value)}/>
+      <input
+        inputmode="numeric"
+        value={crack_number.showing}
+        on.input={crack_number.retype(value)}
+        on.keydown={if event.key == "Enter" { crack_number.enter() }}
+        on.blur={crack_number.enter()}
+      />
     </label>
     <button on.click={trial.find_another_crack()}><Hand text="Another crack"/></button>
   </div>
-}
-
-// The field holds text, since one that holds a Seed only says "This isn't valid."
-fn enter_crack(typed: Str) {
-  if read_seed(unicode.trim(typed)) is some(seed) {
-    trial.choose_crack(seed)
-  } else {
-    toasts.show("Cracks are numbered from 1 to {max_seed}.", kind: :warning)
-  }
-}
-
-// It may be in any script's digits, and have its thousands marked.
-fn read_seed(typed: Str) -> Seed? {
-  var respelled = "", digits = ""
-  for letter in typed.chars {
-    digit = unicode.digit_value(letter).map(it => "{it}")
-    respelled.add(digit else "{letter}")
-    digits.add(digit else "")
-  }
-
-  seed = try Seed.of(try digits.to_int())
-  is_marked = respelled == seed.with_commas() or typed == locale.number(seed)
-  if respelled.to_int() == seed or is_marked { seed } else { none }
 }
