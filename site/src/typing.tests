@@ -1,8 +1,8 @@
 // A crack's number that has been typed, without Enter, before something else is pressed or dragged.
 import test_tabs { BrowserTab, css, wait }
 import ./visit {
-  Device, cards, desktop, ending_a, finish_on, map, open_on, phone, scroll_until, shows_ending,
-  spot_on, swum, trial_a,
+  Device, cards, desktop, ending_a, finish_on, listed, map, open_on, phone, scroll_until,
+  shows_ending, spot_on, swum, trial_a,
 }
 
 with test_tabs
@@ -35,6 +35,35 @@ test "a finger's drag along the map refuses a number that no crack has, and swim
   drag_to_the_end(tab)
   expect tab.value(field) == "153" and tab.is_visible("Cracks are numbered from 1 to 9999.")
   expect shows_ending(tab, trial_a, ending_a)
+}
+
+test "one press on Swim again or Carry on swims the crack that was typed" {
+  set_time_limit(120s)
+  (device, label) = (each(desktop, phone), each("Swim again", "Carry on"))
+  tab = finish_on(device, [trial_a])
+  if label == "Carry on" { tab.type(map, "1632") }
+  tab.type(field, "42")
+  _ = scroll_until(tab, label, 400.0)
+  device.press(tab, spot_on(tab, css(".go svg:last-child")))
+  wait(3s)
+  expect tab.address() == "/?trial={trial_42}" and tab.is_visible("Hold still")
+  expect 0 < swum(tab) < 510
+}
+
+// Its cards and its headline take more room at the finish, so a new crack moves the page about.
+const crowded = "357-dbcae-deaaaaceeadaecce"
+
+test "one click on Show me takes the typed number, and then shows the ending" {
+  set_time_limit(120s)
+  tab = finish_on(desktop, [crowded])
+  tab.type(field, "42")
+  desktop.press(tab, scroll_until(tab, "Show me theory 1", 700.0))
+  expect tab.address() == "/?trial={crowded}" and tab.value(field) == "357" and swum(tab) == 3264
+  expect tab.texts(css(".inventory p", showing: "On the ice"))
+    == ["On the ice: Viking helmet, inflated glove, squid."]
+  expect listed(tab) == ["1", "0x"]
+  tab.click("Undo")
+  expect tab.address() == "/?trial=42-dbcae-deaaaaceeadaecce" and swum(tab) == 0
 }
 
 // All that a press could change, and then each trial that Undo leads back to.
