@@ -80,10 +80,10 @@ fn outcome(tab: BrowserTab) -> List<Text> {
   seen
 }
 
-// Does the same on two pages that are at trial A's finish, but presses Enter first on just one.
-fn expect_as_after_enter(device: Device, typed: Str, act: fn(BrowserTab)) {
+// Does the same on two pages that are at a finish, but presses Enter first on just one.
+fn expect_as_after_enter(device: Device, trial: Str, typed: Str, act: fn(BrowserTab)) {
   outcomes = [true, false].map(is_entered => {
-    tab = finish_on(device, [trial_a], browser: "{is_entered}")
+    tab = finish_on(device, [trial], browser: "{is_entered}")
     tab.type(field, typed)
     if is_entered { tab.press("enter") }
     act(tab)
@@ -104,7 +104,7 @@ test "any drag does just what it would have done after Enter" {
   set_time_limit(300s)
   (device, typed) = each((phone, "42"), (phone, "0"), (desktop, "42"))
   drag = each(Drag.all)
-  expect_as_after_enter(device, typed, tab => {
+  expect_as_after_enter(device, trial_a, typed, tab => {
     _ = scroll_until(tab, css(drag.to), 400.0)
     from = spot_on(tab, css(drag.from))
     device.down(tab, from)
@@ -116,11 +116,57 @@ test "any drag does just what it would have done after Enter" {
   })
 }
 
+// To the end and Undo are disabled at first, and the map's thumb is under the press.
+test "any press does just what it would have done after Enter" {
+  set_time_limit(300s)
+  device = each(desktop, phone)
+  (typed, target) = each(
+    ("42", "Show me theory 1"),
+    ("42", css(".go")),
+    ("0", css(".go")),
+    ("42", "To the start"),
+    ("42", "To the end"),
+    ("42", "Undress all"),
+    ("42", "Undo"),
+    ("42", "Experiments"),
+    ("42", "wig"),
+    ("42", map),
+    ("0", css("h1")),
+  )
+  expect_as_after_enter(device, crowded, typed, tab => {
+    _ = scroll_until(tab, target, 700.0)
+    device.press(tab, spot_on(tab, target, across: 0.8, down: 0.9))
+  })
+}
+
+test "Hold still takes the typed number, and leaves them still" {
+  set_time_limit(120s)
+  device = each(desktop, phone)
+  tab = open_on(device, "/?trial={trial_a}")
+  tab.click("Let them swim!")
+  wait(2s)
+  tab.type(field, "42")
+  device.press(tab, scroll_until(tab, "Hold still", 400.0))
+  wait(1s)
+  expect tab.address() == "/?trial={trial_42}" and swum(tab) == 0
+}
+
+test "a press that slides off its button takes the number, and one in the field doesn't" {
+  set_time_limit(120s)
+  tab = finish_on(desktop, [trial_a])
+  tab.type(field, "42")
+  desktop.press(tab, spot_on(tab, field))
+  expect shows_ending(tab, trial_a, ending_a) and tab.value(field) == "42"
+  desktop.slide(tab, spot_on(tab, "Swim again"), spot_on(tab, css(".frame")))
+  wait(1s)
+  expect tab.address() == "/?trial={trial_42}" and swum(tab) == 0
+}
+
 test "a number that's still being typed isn't taken by a scroll" {
   set_time_limit(120s)
   tab = finish_on(phone, [trial_a])
   tab.type(field, "42")
-  for part in [".map", ".go", ".roster"] {
+  for part in [".map", ".toolbar > :first-child > :last-child", ".roster"] {
     from = scroll_until(tab, css(part), 400.0)
     phone.slide(tab, from, from.plus(0.0, -130.0))
     expect shows_ending(tab, trial_a, ending_a)
