@@ -215,13 +215,18 @@ Those proofs have the same limits as the ones above.
 A finger winds the swim by tapping the map, or once it has slid more than 16 pixels along it. A touch
 that scrolls the page leaves the swim alone, playing or still.
 
-A crack's number that's been typed is taken or refused by the next drag, as if by Enter. A scroll leaves
-it half typed.
+A crack's number that's been typed is taken or refused by the next press or drag, as if by Enter, and
+then that does its job, once. It's taken as a press lifts, or as a drag begins.
 
 **These must always hold,** and are only tested:
 
 - Scrolling never changes the swim, the theories or the stamps.
 - A swim is always in the crack whose number is showing, unless another is being typed.
+
+**Decided here,** where the ticket was silent:
+
+- A scroll leaves a number half typed, and so does a press in its own field.
+- **Hold still** takes a typed number, and leaves the narwhals still at the new crack's start.
 
 ## The code
 

@@ -98,6 +98,9 @@ main > header .eureka { color: var(--red-ink); font-size: clamp(1rem, 1.7vw, 1.4
   font-size: 1.05rem;
 }
 
+/* A press on words that are redrawn before it ends would be lost, so the button itself takes it. */
+.buttons button > * { pointer-events: none; }
+
 .buttons button:enabled:hover { background: #fff3bd; }
 
 .buttons button.go {

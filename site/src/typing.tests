@@ -2,7 +2,7 @@
 import test_tabs { BrowserTab, css, wait }
 import ./visit {
   Device, cards, desktop, ending_a, finish_on, listed, map, open_on, phone, scroll_until,
-  shows_ending, spot_on, swum, trial_a,
+  shows_ending, spot_on, swum, trial_a, warnings,
 }
 
 with test_tabs
@@ -136,6 +136,9 @@ test "any press does just what it would have done after Enter" {
   expect_as_after_enter(device, crowded, typed, tab => {
     _ = scroll_until(tab, target, 700.0)
     device.press(tab, spot_on(tab, target, across: 0.8, down: 0.9))
+
+    // The pages share a clock, so this makes the press last a whole frame, for both to start alike.
+    wait(200ms)
   })
 }
 
@@ -160,6 +163,17 @@ test "a press that slides off its button takes the number, and one in the field 
   desktop.slide(tab, spot_on(tab, "Swim again"), spot_on(tab, css(".frame")))
   wait(1s)
   expect tab.address() == "/?trial={trial_42}" and swum(tab) == 0
+}
+
+test "the button of a warning takes the number too, as it's dismissed" {
+  set_time_limit(120s)
+  tab = open_on(phone, "/?experiment=1")
+  tab.tap("Let them swim!")
+  tab.type(field, "0")
+  tab.tap("OK")
+  wait(1s)
+  expect tab.value(field) == "153" and tab.is_visible("Cracks are numbered from 1 to 9999.")
+  expect warnings(tab) == 1
 }
 
 test "a number that's still being typed isn't taken by a scroll" {

@@ -54,6 +54,13 @@ view Slider() {
   fn land(event: PointerEvent) {
     @landing = if event.touch or event.pen { event } else { none }
     @is_sliding = false
+
+    // The browser ignores a press on the thumb, even one that a new crack is about to move away.
+    if @landing is none and event.button == 0 {
+      seed = trial.setup.seed
+      crack_number.enter()
+      if trial.setup.seed != seed { trial.wind_to(distance_at(event)) }
+    }
   }
 
   fn follow(event: PointerEvent, is_lifting: Bool) {
@@ -105,7 +112,7 @@ view SeedChooser() {
         value={crack_number.showing}
         on.input={crack_number.retype(value)}
         on.keydown={if event.key == "Enter" { crack_number.enter() }}
-        on.blur={crack_number.enter()}
+        on.blur={crack_number.leave()}
       />
     </label>
     <button on.click={trial.find_another_crack()}><Hand text="Another crack"/></button>
