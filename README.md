@@ -222,11 +222,15 @@ then that does its job, once. It's taken as a press lifts, or as a drag begins.
 
 - Scrolling never changes the swim, the theories or the stamps.
 - A swim is always in the crack whose number is showing, unless another is being typed.
+- A thing goes to the narwhal that it's dropped on, even if the page has scrolled during the drag. The
+  exception is a drop within 16 pixels of where it was picked up.
 
 **Decided here,** where the ticket was silent:
 
 - A scroll leaves a number half typed, and so does a press in its own field.
 - **Hold still** takes a typed number, and leaves the narwhals still at the new crack's start.
+- The 16 pixels of a drop are measured on the screen. They don't apply if a scroll of more than that
+  has brought a narwhal under the thing.
 
 ## The code
 
