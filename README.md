@@ -218,6 +218,9 @@ that scrolls the page leaves the swim alone, playing or still.
 A crack's number that's been typed is taken or refused by the next press or drag, as if by Enter, and
 then that does its job, once. It's taken as a press lifts, or as a drag begins.
 
+For one second after **Show me** is clicked or tapped, another click or tap within 16 pixels of that
+spot on the screen does nothing. Anywhere else, or later, it works as usual.
+
 **These must always hold,** and are only tested:
 
 - Scrolling never changes the swim, the theories or the stamps.
@@ -231,6 +234,8 @@ then that does its job, once. It's taken as a press lifts, or as a drag begins.
 - **Hold still** takes a typed number, and leaves the narwhals still at the new crack's start.
 - The 16 pixels of a drop are measured on the screen. They don't apply if a scroll of more than that
   has brought a narwhal under the thing.
+- After **Show me**, a press is judged by where and when it begins. One that's ignored drags nothing,
+  though it can scroll, and it doesn't start another second. Keys neither start one nor are ignored.
 
 ## The code
 

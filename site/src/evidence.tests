@@ -59,7 +59,11 @@ test "a look at the trial that's already set up confirms nothing, and leaves not
   set_time_limit(120s)
   tab = after_a_and_b()
   tab.click("To the start")
-  for _ in 0..2 { tab.click("Show me theory 2") }
+  for _ in 0..2 {
+    tab.click("Show me theory 2")
+    wait(2s)
+  }
+
   expect shows_ending(tab, trial_b, ending_b) and tab.is_disabled("Undo")
   expect not tab.has_text(css(".theories"), "Same result")
   tab.click("Swim again")
@@ -172,6 +176,9 @@ test "a tap on a phone scrolls the picture into sight, and leaves another tab as
     phone.tap("Show me theory {number}")
     expect is_picture_in_sight(phone, phone.bounding_box(css("#margin")).y)
     expect shows_ending(phone, trial, ending) and shows_ending(first, trial_b, ending_b)
+
+    // The next tap lands on the same spot of the screen.
+    wait(2s)
   }
 
   expect not phone.overflows_horizontally(css("html"))

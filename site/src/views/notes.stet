@@ -2,6 +2,7 @@
 import ../notes/observations
 import ../notes/theories { Theory }
 import ../state/notebook
+import ../state/second_press
 import ../state/trial
 import ./hand { Hand }
 
@@ -73,7 +74,10 @@ view Entry(theory: Theory, is_crossed_out: Bool) {
     }
     if theory.setup() is not none {
       <div class="buttons">
-        <button aria-label="Show me theory {theory.number}" on.click={show(theory)}>
+        <button aria-label="Show me theory {theory.number}" on.pointerup={second_press.mark(event.client_x, event.client_y)} on.click={
+          if event.click_count > 0 { second_press.ignore_for_a_second() }
+          show(theory)
+        }>
           <Hand text="Show me"/>
         </button>
       </div>
