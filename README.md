@@ -98,7 +98,8 @@ The room is the width of the water at that spot. The proofs have these limits:
 - The magnet takes one steel thing at a time from a neighbor, whether or not it fits where it is.
   Once it has met the battery, it reaches the whole line.
 - Picking a thing up, or changing the line or the crack, calls the narwhals back to the start.
-- A thing that's dropped within 16 pixels of where it was picked up keeps its wearer.
+- A thing that's dropped within 16 pixels of where it was picked up keeps its wearer, unless a scroll
+  has brought a narwhal under it.
 - Finishing a different trial crosses out the last theory, and repeating one confirms it. The
   scientist avoids old ideas, so one result may get different theories on different days.
 - Tabs share one list of theories, but each one's "Aha!" is about its own swim.
@@ -225,11 +226,12 @@ spot on the screen does nothing. Anywhere else, or later, it works as usual.
 
 - Scrolling never changes the swim, the theories or the stamps.
 - A swim is always in the crack whose number is showing, unless another is being typed.
-- A thing goes to the narwhal that it's dropped on, even if the page has scrolled during the drag. The
-  exception is a drop within 16 pixels of where it was picked up.
+- A thing goes to the narwhal that it's dropped on, even if the page has scrolled during the drag, with
+  the 16 pixels' allowance for one that has barely moved.
 
 **Decided here,** where the ticket was silent:
 
+- A touch on the map that only stops a coasting page counts as a tap.
 - A scroll leaves a number half typed, and so does a press in its own field.
 - **Hold still** takes a typed number, and leaves the narwhals still at the new crack's start.
 - The 16 pixels of a drop are measured on the screen. They don't apply if a scroll of more than that

@@ -1,5 +1,7 @@
 # Reviews
 
+Every bug below has since been fixed, and README.md has the owner's answers to the questions.
+
 ## 2027-01-08, at 764f306
 
 A second look at the same code, mostly at dressing, the crack's number and the experiments. Three small

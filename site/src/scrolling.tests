@@ -2,7 +2,7 @@
 import random
 import test_tabs { BrowserTab, css, wait }
 import ./visit {
-  Device, desktop, Spot, ending_a, finish_on, larder, listed, open_on, phone, scroll_until,
+  Device, desktop, Spot, ending_a, finish_on, larder, listed, map, open_on, phone, scroll_until,
   scrolled, shows_ending, spot_on, swum, trial_a, trial_b,
 }
 

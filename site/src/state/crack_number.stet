@@ -1,5 +1,5 @@
-// The field that has the crack's number. A finger can drag without taking the focus from it, so each
-// drag begins by calling `enter`.
+// The field that has the crack's number. A finger can drag without taking the focus from it, so
+// each drag begins by calling `enter`.
 import browser
 import locale
 import unicode
@@ -13,8 +13,8 @@ var typed: Text? = none
 var is_pointer_down = false
 var is_left_by_press = false
 
-// While a disabled button's press is about to enter a number, the buttons that a new crack would
-// enable have to be enabled already, or that press would be lost.
+// A press on a disabled button is about to enter a number. If a new crack would enable that button,
+// it has to be enabled now, or the press would be lost.
 pub var is_about_to_enter = false
 
 pub live showing = @typed else "{trial.setup.seed}"
@@ -34,7 +34,9 @@ pub fn enter() {
 
 // A new crack moves things about, which would take a button out from under the press that left the
 // field. So the number waits until that press lifts, which is just before its click.
-pub fn leave() { if @is_pointer_down { @is_left_by_press = true } else { enter() } }
+pub fn leave() {
+  if @is_pointer_down { @is_left_by_press = true } else { enter() }
+}
 
 // A tap moves the focus after the finger has lifted, between a mousedown and a mouseup.
 task follow_presses {

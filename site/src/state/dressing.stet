@@ -16,12 +16,8 @@ var unscrolled_top = 0.0
 // The narwhal that would get a dragged item if it were dropped now.
 pub var target: Narwhal? = none
 
-pub live drag = dragging.drag<Item>(
-  on.lift: lift(value),
-  on.follow: aim(),
-  on.drop: drop(),
-  on.cancel: let_go(),
-)
+pub live drag =
+  dragging.drag<Item>(on.lift: lift(value), on.follow: aim(), on.drop: drop(), on.cancel: let_go())
 
 pub fn begin_drag(item: Item, event: PointerEvent) {
   if @drag.begin(item, event.handle) {
@@ -107,7 +103,9 @@ fn aim() {
   }
 }
 
-fn picture_top() -> F64 { page.rect("#picture")?.y else panic("the picture is always drawn") }
+fn picture_top() -> F64 {
+  page.rect("#picture")?.y else panic("the picture is always drawn")
+}
 
 fn is_over(selector: Str) -> Bool {
   pointer = page.Rect { x: @drag.pointer.x, y: @drag.pointer.y, width: 1.0, height: 1.0 }

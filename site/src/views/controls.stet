@@ -25,13 +25,20 @@ pub view SwimButtons() {
   }
 
   <div class="buttons">
-    <button class="go" on.mousedown={@was_playing = trial.is_playing} on.click={play_or_pause(event)}>
+    <button
+      class="go"
+      on.mousedown={@was_playing = trial.is_playing}
+      on.click={play_or_pause(event)}
+    >
       <Hand text={@label}/>
     </button>
     <button disabled={trial.is_at_start} on.click={trial.wind_to(0)}>
       <Hand text="To the start"/>
     </button>
-    <button disabled={trial.is_over and not crack_number.is_about_to_enter} on.click={trial.wind_to(finish)}>
+    <button
+      disabled={trial.is_over and not crack_number.is_about_to_enter}
+      on.click={trial.wind_to(finish)}
+    >
       <Hand text="To the end"/>
     </button>
   </div>
@@ -43,7 +50,10 @@ pub view OutfitButtons() {
     <button disabled={trial.swim.pieces.is_empty()} on.click={trial.undress()}>
       <Hand text="Undress all"/>
     </button>
-    <button disabled={not trial.can_undo and not crack_number.is_about_to_enter} on.click={trial.undo_change()}>
+    <button
+      disabled={not trial.can_undo and not crack_number.is_about_to_enter}
+      on.click={trial.undo_change()}
+    >
       <Hand text="Undo"/>
     </button>
     <button on.click={await copy_link()}><Hand text="Copy link"/></button>

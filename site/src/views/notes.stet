@@ -74,10 +74,11 @@ view Entry(theory: Theory, is_crossed_out: Bool) {
     }
     if theory.setup() is not none {
       <div class="buttons">
-        <button aria-label="Show me theory {theory.number}" on.pointerup={second_press.mark(event.client_x, event.client_y)} on.click={
-          if event.click_count > 0 { second_press.ignore_for_a_second() }
-          show(theory)
-        }>
+        <button
+          aria-label="Show me theory {theory.number}"
+          on.pointerup={second_press.mark(event.client_x, event.client_y)}
+          on.click={show(theory, event)}
+        >
           <Hand text="Show me"/>
         </button>
       </div>
@@ -86,9 +87,11 @@ view Entry(theory: Theory, is_crossed_out: Bool) {
 }
 
 // The scroll waits for the drawing, since the heading and the cards may change their height.
-action show(theory: Theory) {
+action show(theory: Theory, click: PointerEvent) {
   restart if running
 
+  is_by_key = click.click_count == 0
+  if not is_by_key { second_press.ignore_for_a_second() }
   trial.show_evidence(theory)
   await next_draw()
   Window.scroll_into_view("picture")

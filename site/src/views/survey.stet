@@ -66,8 +66,8 @@ view Slider() {
   fn follow(event: PointerEvent, is_lifting: Bool) {
     start = @landing else return
     if event.id != start.id { return }
-    (along, across) =
-      ((event.client_x - start.client_x).abs(), (event.client_y - start.client_y).abs())
+    along = (event.client_x - start.client_x).abs()
+    across = (event.client_y - start.client_y).abs()
     if along > max(across, wobble) { @is_sliding = true }
     is_tap = is_lifting and max(along, across) <= wobble
     if is_lifting { @landing = none }
