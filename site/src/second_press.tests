@@ -103,3 +103,17 @@ test "a key's press of Show me doesn't stop a click" {
   desktop.press(tab, spot)
   expect shows_ending(tab, trial_a, ending_a)
 }
+
+test "an ignored press on a button takes a typed number, and one elsewhere leaves it" {
+  set_time_limit(120s)
+  device = Device { width: 1280, height: 300, is_touched: each(false, true) }
+  (target, trial, distance) =
+    each(("Show me theory 2", "42-abcde-a___c_bc________", 0), (map, trial_a, 3264))
+  tab = finish_on(device, [trial_a, trial_b])
+  spot = look(device, tab)
+  tab.type("Crack no.", "42")
+  _ = scroll_until(tab, target, spot.y)
+  device.press(tab, spot)
+  expect tab.address() == "/?trial={trial}" and swum(tab) == distance
+  expect tab.value("Crack no.") == "42" and tab.is_focused("Crack no.")
+}

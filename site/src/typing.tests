@@ -1,7 +1,7 @@
 // A crack's number that has been typed, without Enter, before something else is pressed or dragged.
 import test_tabs { BrowserTab, css, wait }
 import ./visit {
-  Device, cards, desktop, ending_a, finish_on, listed, map, open_on, phone, scroll_until,
+  Device, cards, desktop, ending_a, finish_on, larder, listed, map, open_on, phone, scroll_until,
   shows_ending, spot_on, swum, trial_a, warnings,
 }
 
@@ -186,4 +186,56 @@ test "a number that's still being typed isn't taken by a scroll" {
     expect shows_ending(tab, trial_a, ending_a)
     expect tab.value(field) == "42" and tab.is_focused(field)
   }
+}
+
+// Types 42 over the crack's number, and presses the target once.
+fn type_and_press(device: Device, address: Str, target: Str) -> BrowserTab {
+  tab = open_on(device, address)
+  tab.type(field, "42")
+  device.press(tab, scroll_until(tab, target, 400.0))
+  tab
+}
+
+test "one press on Copy link copies the crack that was typed" {
+  set_time_limit(120s)
+  tab = type_and_press(each(desktop, phone), "/?trial={trial_a}", "Copy link")
+  expect tab.copied() is some(link) and link.ends_with("?trial={trial_42}")
+  expect tab.is_visible("Copied. Anyone who opens it can replicate your findings.")
+}
+
+test "one press on Another crack takes the typed number first, so there are two steps to undo" {
+  set_time_limit(120s)
+  device = each(desktop, phone)
+  tab = type_and_press(device, "/?trial={trial_a}", "Another crack")
+  expect tab.value(field) != "42"
+  for number in ["42", "153"] {
+    device.press(tab, scroll_until(tab, "Undo", 400.0))
+    expect tab.value(field) == number
+  }
+
+  expect tab.is_disabled("Undo")
+}
+
+test "in an experiment, one press on To the end refuses the typed number, and still publishes" {
+  set_time_limit(120s)
+  address = "/?experiment=1&trial=153-abcde-______a____b____"
+  tab = type_and_press(each(desktop, phone), address, "To the end")
+  expect tab.has_text(css(".toast"), "This experiment is in crack 153 only.")
+  expect tab.value(field) == "153" and swum(tab) == 3264 and cards(tab)[4] == "Edmund popcorn"
+  expect tab.is_visible("Published!")
+}
+
+test "a swim finishes in its own crack while a number is being typed" {
+  set_time_limit(120s)
+  tab = open_on(desktop, "/?trial={trial_a}")
+  tab.type(map, "3200")
+  tab.click("Carry on")
+  tab.type(field, "42")
+  expect swum(tab) < 3264
+  wait(3s)
+  expect shows_ending(tab, trial_a, ending_a) and tab.value(field) == "42"
+  expect tab.texts(css(".standing p"))
+    == ["1. {larder}", "Edmund came out last, with 4 things and a smirk."]
+  tab.press("enter")
+  expect tab.address() == "/?trial={trial_42}" and swum(tab) == 0
 }

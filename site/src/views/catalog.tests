@@ -1,5 +1,5 @@
 import test_tabs { BoundingBox, BrowserTab, css, open_tab, wait }
-import ../visit { cards, is_inside, open_on_touch_screen }
+import ../visit { cards, dress, is_inside, open_on_touch_screen, swum }
 
 with test_tabs
 
@@ -34,6 +34,22 @@ test "Undo stops at the last opening or leaving" {
   expect not tab.is_disabled("Undo")
   tab.click("Free swim")
   expect tab.is_disabled("Undo")
+}
+
+test "a published experiment still refuses a change, and keeps its stamp when it's started afresh" {
+  set_time_limit(120s)
+  address = "/?experiment=2&trial=153-bcade-c_____ba________"
+  tab = open_tab(address)
+  outfits = cards(tab)
+  tab.click("To the end")
+  expect tab.is_visible("Published!")
+  dress(tab, :glove, :dot)
+  expect tab.has_text(css(".toast"), "Agnes signed for the rubber glove, and must start with it.")
+  expect swum(tab) == 0 and cards(tab) == outfits and tab.address() == address
+  choose(tab, "2. Leave no trace")
+  expect tab.address() == "/?experiment=2&trial=153-abcde-_______a________"
+  expect tab.is_disabled("Undo") and tab.is_visible("Published!")
+  expect tab.is_visible("Still to be worn: hot kettle, sombrero.")
 }
 
 test "Free swim keeps the crack, the line and the outfits, and lifts the terms" {

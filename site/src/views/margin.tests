@@ -1,6 +1,6 @@
 import test_tabs { css, open_tab, wait }
 import ../rules/setup { Narwhal }
-import ../visit { drag, is_inside, open_on_touch_screen, wearer }
+import ../visit { desktop, drag, finish_on, is_inside, open_on_touch_screen, swum, trial_a, wearer }
 
 with test_tabs
 
@@ -167,6 +167,23 @@ test "picking something up calls the line back, and swimming puts it down" {
   tab.click("Let them swim!")
   wait(1s)
   expect tab.count(css(".lane button")) == 0
+}
+
+test "a second click puts a thing down, which leaves the line at the start and nothing to undo" {
+  set_time_limit(120s)
+  tab = finish_on(desktop, [trial_a])
+  tab.click("wig")
+  expect tab.texts(css(".lane button")) == Narwhal.all.map(narwhal => "Give to {narwhal.label}")
+  tab.click("wig")
+  expect tab.count(css(".lane button")) == 0 and swum(tab) == 0
+  expect tab.address() == "/?trial={trial_a}" and tab.is_disabled("Undo")
+  for (width, line) in [
+    (820, "Tap a thing below, and then a narwhal."),
+    (821, "Field notes on some entirely natural behavior"),
+  ] {
+    tab.resize(width, 800)
+    expect tab.texts(css("main > header p")) == [line]
+  }
 }
 
 test "dealing and undressing can be undone" {

@@ -53,6 +53,16 @@ test "a thing that's stolen again is noted again, with no excuse" {
   expect notes[0] == "Bjorn takes the Viking helmet from Agnes."
 }
 
+test "a swim with nothing on is remarked on, and gets a theory too" {
+  tab = open_tab("/?trial=153-abcde-________________")
+  tab.click("To the end")
+  expect tab.texts(css(".observations p")) == ["Nothing happened. Remarkable."]
+  expect tab.texts(css(".standing p")) == [
+    "1. Narwhals can swim. More funding is needed.",
+    "Five narwhals came out just as they went in.",
+  ]
+}
+
 test "a new trial crosses out the last theory, and the same trial confirms it" {
   tab = open_tab("/")
   expect tab.count(css(".strike")) == 0

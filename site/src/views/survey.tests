@@ -1,6 +1,6 @@
 import test_tabs { css, open_tab, wait }
 import ../rules/crack { Crack }
-import ../visit { cards }
+import ../visit { cards, listed, map, open_on, phone, scroll_until, spot_on, swum, trial_a }
 
 with test_tabs
 
@@ -38,4 +38,29 @@ test "the slider stops the swim, and winds it both ways" {
   wait(2s)
   expect tab.value("Distance swum") == "304" and tab.is_visible("Carry on")
   expect cards(tab)[..2] == ["Agnes nothing on", "Bjorn hot kettle, sombrero"]
+}
+
+test "the keys wind the swim, and going back to the start forgets no discovery" {
+  tab = open_tab("/?trial={trial_a}")
+  tab.focus(map)
+  for _ in 0..2 { tab.press("right") }
+  expect swum(tab) == 8 and tab.value(map) == "8"
+  tab.press("end")
+  expect swum(tab) == 3264 and listed(tab) == ["1", "0x"]
+  tab.press("home")
+  expect swum(tab) == 0 and tab.is_visible("New to science: 1 of 11")
+}
+
+test "the keys still wind the swim after a finger has tapped the map, or swiped from it" {
+  set_time_limit(120s)
+  tab = open_on(phone, "/?trial={trial_a}")
+  phone.press(tab, scroll_until(tab, map, 400.0))
+  expect swum(tab) == 1632
+  tab.press_in(map, "right")
+  expect swum(tab) == 1636
+  from = spot_on(tab, map)
+  phone.slide(tab, from, from.plus(0.0, -130.0))
+  expect spot_on(tab, map).y < from.y - 100.0
+  tab.press("right")
+  expect swum(tab) == 1640
 }
