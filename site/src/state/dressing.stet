@@ -3,7 +3,7 @@ import page
 import extra/sortable/dragging
 import ../rules/setup { Narwhal }
 import ../rules/wardrobe { Item }
-import ./crack_number
+import ./playback
 import ./screen { wobble }
 import ./trial
 
@@ -59,8 +59,7 @@ task let_go_outside_the_kit {
 
 // Narwhals are only dressed at the wide end.
 fn pick_up(item: Item) {
-  crack_number.enter()
-  trial.wind_to(0)
+  playback.wind_to(0)
   @held = item
 }
 

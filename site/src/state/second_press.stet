@@ -1,5 +1,5 @@
 // A press that scrolls the page puts something else under the second half of a double click or tap.
-// This stops such a press before any control hears of it.
+// This tells which presses are such second halves, and presses.stet stops them.
 import browser
 import ../ink/point { Point }
 
@@ -7,11 +7,13 @@ import ../ink/point { Point }
 const reach = 16.0
 
 var spot = Point(0.0, 0.0)
-var is_ignoring = false
+
+// Whether the latest press is to be ignored, from when it begins until its click.
+pub var is_ignored = false
 
 // A tap's click is moved onto the nearest button, so the spot is taken from where the finger lifts.
 pub fn mark(client_x: F64, client_y: F64) {
-  if not @is_ignoring { @spot = on_screen(client_x, client_y) }
+  if not @is_ignored { @spot = on_screen(client_x, client_y) }
 }
 
 pub action ignore_for_a_second() {
@@ -20,25 +22,9 @@ pub action ignore_for_a_second() {
   await sleep(1s)
 }
 
-task stop_ignored_presses {
-  window.on_pointerdown(event => begin(event), capture: true)
-  window.on_mousedown(event => stop_if_ignored(event), capture: true)
-  window.on_click(event => stop_if_ignored(event), capture: true)
-}
-
-fn begin(event: MouseEvent) {
-  @is_ignoring = ignore_for_a_second.running and event.button == 0 and is_near_spot(event)
-  if @is_ignoring { swallow(event) }
-}
-
-// A key's click has a count of 0.
-fn stop_if_ignored(event: MouseEvent) {
-  if @is_ignoring and event.detail > 0 { swallow(event) }
-}
-
-fn swallow(event: Event) {
-  event.prevent_default()
-  event.stop_immediate_propagation()
+// A press is judged by where and when it begins.
+pub fn judge(event: MouseEvent) {
+  @is_ignored = ignore_for_a_second.running and event.button == 0 and is_near_spot(event)
 }
 
 fn is_near_spot(event: MouseEvent) -> Bool {

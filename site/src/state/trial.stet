@@ -151,13 +151,8 @@ pub fn play() {
 
 pub fn pause() { @is_playing = false }
 
-pub fn wind_to(distance: Distance) {
-  pause()
-  go_to(distance)
-}
-
 // A swim is written up once, however often its ending is watched, until it goes back to the start.
-fn go_to(distance: Distance) {
+pub fn go_to(distance: Distance) {
   @attempt.seek(distance) catch breach { return refuse(breach) }
   notebook.look_for_discoveries(@swim)
   if distance == 0 { begin_afresh() }

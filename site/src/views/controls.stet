@@ -1,7 +1,8 @@
 import browser
 import widgets/toasts
 import ../rules/piece { finish }
-import ../state/crack_number
+import ../state/playback
+import ../state/presses
 import ../state/trial
 import ./hand { Hand }
 
@@ -16,29 +17,12 @@ pub view SwimButtons() {
     "Carry on"
   }
 
-  // A typed number stops the swim before the click, and Hold still mustn't then start it again.
-  var was_playing = false
-
-  fn play_or_pause(event: PointerEvent) {
-    is_by_key = event.click_count == 0
-    if trial.is_playing or (@was_playing and not is_by_key) { trial.pause() } else { trial.play() }
-  }
-
   <div class="buttons">
-    <button
-      class="go"
-      on.mousedown={@was_playing = trial.is_playing}
-      on.click={play_or_pause(event)}
-    >
-      <Hand text={@label}/>
-    </button>
-    <button disabled={trial.is_at_start} on.click={trial.wind_to(0)}>
+    <button class="go" on.click={playback.play_or_pause()}><Hand text={@label}/></button>
+    <button disabled={trial.is_at_start} on.click={playback.wind_to(0)}>
       <Hand text="To the start"/>
     </button>
-    <button
-      disabled={trial.is_over and not crack_number.is_about_to_enter}
-      on.click={trial.wind_to(finish)}
-    >
+    <button disabled={not presses.can_swim_further} on.click={playback.wind_to(finish)}>
       <Hand text="To the end"/>
     </button>
   </div>
@@ -50,10 +34,7 @@ pub view OutfitButtons() {
     <button disabled={trial.swim.pieces.is_empty()} on.click={trial.undress()}>
       <Hand text="Undress all"/>
     </button>
-    <button
-      disabled={not trial.can_undo and not crack_number.is_about_to_enter}
-      on.click={trial.undo_change()}
-    >
+    <button disabled={not presses.can_undo} on.click={trial.undo_change()}>
       <Hand text="Undo"/>
     </button>
     <button on.click={await copy_link()}><Hand text="Copy link"/></button>

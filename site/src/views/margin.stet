@@ -2,6 +2,7 @@
 import ../rules/setup { Narwhal }
 import ../rules/wardrobe { Item }
 import ../state/dressing
+import ../state/presses
 import ../state/screen
 import ../state/trial
 import ./hand { Hand }
@@ -29,7 +30,7 @@ view Shelf(item: Item) {
     aria-pressed={dressing.held == item}
     data-tip="{item.form.width} cm. {item.hint}"
     on.pointerdown={dressing.begin_drag(item, event)}
-    on.click={choose(item, event)}
+    on.click={choose(item)}
   >
     <Thumbnail form={item.form}/>
     <Hand text={item.form.label}/>
@@ -42,10 +43,9 @@ view Shelf(item: Item) {
 // The focus goes on to the first lane, which scrolls that into sight. On a narrow screen, that
 // would take a finger away from the narwhal that it has scrolled to, so there it's only done for a
 // key.
-fn choose(item: Item, event: PointerEvent) {
+fn choose(item: Item) {
   dressing.choose(item)
-  is_by_key = event.click_count == 0
-  if dressing.held == item and (is_by_key or not screen.is_narrow) {
+  if dressing.held == item and (presses.is_by_key or not screen.is_narrow) {
     Window.focus("give-to-{trial.setup.line[0].name}")
   }
 }

@@ -2,6 +2,7 @@
 import ../notes/observations
 import ../notes/theories { Theory }
 import ../state/notebook
+import ../state/presses
 import ../state/second_press
 import ../state/trial
 import ./hand { Hand }
@@ -77,7 +78,7 @@ view Entry(theory: Theory, is_crossed_out: Bool) {
         <button
           aria-label="Show me theory {theory.number}"
           on.pointerup={second_press.mark(event.client_x, event.client_y)}
-          on.click={show(theory, event)}
+          on.click={show(theory)}
         >
           <Hand text="Show me"/>
         </button>
@@ -87,11 +88,10 @@ view Entry(theory: Theory, is_crossed_out: Bool) {
 }
 
 // The scroll waits for the drawing, since the heading and the cards may change their height.
-action show(theory: Theory, click: PointerEvent) {
+action show(theory: Theory) {
   restart if running
 
-  is_by_key = click.click_count == 0
-  if not is_by_key { second_press.ignore_for_a_second() }
+  if not presses.is_by_key { second_press.ignore_for_a_second() }
   trial.show_evidence(theory)
   await next_draw()
   Window.scroll_into_view("picture")

@@ -2,7 +2,7 @@
 // line.
 import extra/sortable
 import ../rules/setup { Narwhal }
-import ../state/crack_number
+import ../state/presses
 import ../state/screen
 import ../state/trial
 import ./hand { Hand }
@@ -20,7 +20,7 @@ pub view Roster() {
   task enter_number_at_lift {
     run while @board.holding is not none
 
-    crack_number.enter()
+    presses.enter_number()
   }
 
   // The leader is on the right, so that's where the list begins.

@@ -5,6 +5,8 @@ import ../ink/staging
 import ../rules/piece { Distance, finish }
 import ../rules/setup { last_rank }
 import ../state/crack_number
+import ../state/playback
+import ../state/presses
 import ../state/screen { wobble }
 import ../state/trial
 import ./hand { Caption, Hand }
@@ -58,8 +60,8 @@ view Slider() {
     // The browser ignores a press on the thumb, even one that a new crack is about to move away.
     if @landing is none and event.button == 0 {
       seed = trial.setup.seed
-      crack_number.enter()
-      if trial.setup.seed != seed { trial.wind_to(distance_at(event)) }
+      presses.enter_number()
+      if trial.setup.seed != seed { playback.wind_to(distance_at(event)) }
     }
   }
 
@@ -71,7 +73,7 @@ view Slider() {
     if along > max(across, wobble) { @is_sliding = true }
     is_tap = is_lifting and max(along, across) <= wobble
     if is_lifting { @landing = none }
-    if @is_sliding or is_tap { wind_to(distance_at(event)) }
+    if @is_sliding or is_tap { playback.wind_to(distance_at(event)) }
   }
 
   <input
@@ -81,7 +83,7 @@ view Slider() {
     max="{finish}"
     step="{step}"
     value={@swum}
-    on.input={if not @is_touched { wind_to(value) }}
+    on.input={if not @is_touched { playback.wind_to(value) }}
     on.touchstart={@is_touched = true}
     on.touchend={@is_touched = false}
     on.touchcancel={@is_touched = false}
@@ -90,11 +92,6 @@ view Slider() {
     on.pointerup={follow(event, is_lifting: true)}
     on.pointercancel={@landing = none}
   />
-}
-
-fn wind_to(distance: Distance) {
-  crack_number.enter()
-  trial.wind_to(distance)
 }
 
 // The distance that centers the dashed window on the pointer.
@@ -111,8 +108,8 @@ view SeedChooser() {
         inputmode="numeric"
         value={crack_number.showing}
         on.input={crack_number.retype(value)}
-        on.keydown={if event.key == "Enter" { crack_number.enter() }}
-        on.blur={crack_number.leave()}
+        on.keydown={if event.key == "Enter" { presses.enter_number() }}
+        on.blur={presses.leave_field()}
       />
     </label>
     <button on.click={trial.find_another_crack()}><Hand text="Another crack"/></button>
