@@ -1,6 +1,6 @@
 import test_tabs { BrowserTab, css, open_tab, wait }
 import ./rules/links { shared_links }
-import ./visit { cards }
+import ./visit { cards, swum }
 
 with test_tabs
 
@@ -10,23 +10,21 @@ test "handwriting is drawn a word at a time, and can be read as text" {
   expect tab.count(css("h1 svg")) == 4
 }
 
-fn ice_position(tab: BrowserTab) -> Text? { tab.attribute(css("#stage .ice"), "transform") }
-
 test "the line waits, swims, holds still, and carries on to the end" {
   set_time_limit(120s)
   tab = open_tab("/")
   tab.set_frame_rate(5)
   wait(2s)
-  expect ice_position(tab) == "translate(0 0)"
+  expect swum(tab) == 0
   tab.click("Let them swim!")
   wait(3s)
   tab.click("Hold still")
-  held = ice_position(tab)
+  held = swum(tab)
   wait(3s)
-  expect ice_position(tab) == held and held != "translate(0 0)"
+  expect swum(tab) == held and held != 0
   tab.click("Carry on")
   always(() => tab.count(css("#stage .piece")) == 4, () => wait(20s))
-  expect ice_position(tab) == "translate(-3264 0)"
+  expect swum(tab) == 3264
   expect tab.count(css("#stage [data-form=inflated_glove]")) == 1
   tab.click("Swim again")
   expect tab.count(css("#stage [data-form=glove]")) == 1
@@ -41,11 +39,11 @@ test "changing the crack or the line calls the narwhals back to the start" {
   expect cards(tab)[0] == "Agnes nothing on"
   tab.click("Another crack")
   wait(1s)
-  expect ice_position(tab) == "translate(0 0)" and cards(tab)[0] == "Agnes sombrero"
+  expect swum(tab) == 0 and cards(tab)[0] == "Agnes sombrero"
   tab.click("To the end")
   tab.drag(css("strong", text: "Agnes"), css("strong", text: "Bjorn"))
   wait(1s)
-  expect ice_position(tab) == "translate(0 0)" and cards(tab)[1] == "Agnes sombrero"
+  expect swum(tab) == 0 and cards(tab)[1] == "Agnes sombrero"
 }
 
 test "a copied link gives a friend the same outfits, and the same result" {

@@ -1,25 +1,14 @@
 // A theory's Show me button.
 import test_tabs { BrowserTab, css, open_tab, wait }
+import ./rules/samples { solution }
 import ./visit {
-  cards, ending_a, ending_b, larder, listed, open_on_touch_screen, shows_ending, trial_a, trial_b,
-  warnings,
+  cards, desktop, ending_a, ending_b, finish_on, larder, open_on, phone, shows_ending, solved,
+  theory_numbers, trial_a, trial_b, warnings,
 }
 
 with test_tabs
 
-fn finish_each(addresses: [Text]) -> BrowserTab {
-  tab = open_tab(addresses[0])
-  tab.click("To the end")
-  for address in addresses[1..] {
-    tab.visit(address)
-    tab.click("To the end")
-  }
-
-  tab.set_frame_rate(4)
-  tab
-}
-
-fn after_a_and_b() -> BrowserTab { finish_each(["/?trial={trial_a}", "/?trial={trial_b}"]) }
+fn after_a_and_b() -> BrowserTab { finish_on(desktop, [trial_a, trial_b]) }
 
 fn saved_theories(tab: BrowserTab) -> Text {
   tab.stored(:local, "narwhal-theories") else panic("no theory was saved")
@@ -35,7 +24,7 @@ test "a crossed-out theory shows its ending, and one Undo brings back what was t
   expect shows_ending(tab, trial_a, ending_a)
   expect tab.value("Crack no.") == "153" and cards(tab)[0] == "Agnes nothing on"
   expect tab.texts(css(".eureka")) == ["Aha! {larder}"]
-  expect listed(tab) == ["2", "1x", "0x"] and saved_theories(tab) == saved
+  expect theory_numbers(tab) == ["2", "1x", "0x"] and saved_theories(tab) == saved
   tab.click("Copy link")
   expect tab.copied() is some(link) and link.ends_with("/?trial={trial_a}")
   tab.click("Undo")
@@ -45,7 +34,7 @@ test "a crossed-out theory shows its ending, and one Undo brings back what was t
 
 test "the picture, the cards and the notes are just as they were when the theory was written" {
   set_time_limit(120s)
-  tab = finish_each(["/?trial=2718-dceab-_c__edbe_bacecea"])
+  tab = finish_on(desktop, ["2718-dceab-_c__edbe_bacecea"])
   parts = css(".name-card, .gauge, .observations li, .plate")
   (words, boxes) = (tab.texts(parts), tab.bounding_boxes(css("#stage .piece")))
   tab.visit("/?trial={trial_b}")
@@ -89,7 +78,7 @@ test "a look stops the swim, and nothing is written until they've been back to t
 
   tab.click("To the start")
   tab.click("To the end")
-  expect listed(tab) == ["3", "2x", "1x", "0x"]
+  expect theory_numbers(tab) == ["3", "2x", "1x", "0x"]
 }
 
 test "a theory whose trial can't be read has no button, and the keyboard works another's" {
@@ -98,7 +87,7 @@ test "a theory whose trial can't be read has no button, and the keyboard works a
   damaged = saved_theories(tab).replace(trial_a, each("", "153-abc"))
   tab.store(:local, "narwhal-theories", damaged)
   tab.reload()
-  expect listed(tab) == ["2", "1x", "0x"] and tab.count(css(".theories button")) == 1
+  expect theory_numbers(tab) == ["2", "1x", "0x"] and tab.count(css(".theories button")) == 1
   tab.focus("Move Agnes")
   tab.press("tab")
   tab.press("enter")
@@ -107,7 +96,7 @@ test "a theory whose trial can't be read has no button, and the keyboard works a
 
 test "of two theories about one trial, the headline gives the one that's being looked at" {
   set_time_limit(120s)
-  tab = finish_each([trial_a, trial_b, trial_a].map(trial => "/?trial={trial}"))
+  tab = finish_on(desktop, [trial_a, trial_b, trial_a])
   latest = tab.texts(css(".eureka"))
   expect latest != ["Aha! {larder}"]
   tab.click("Show me theory 1")
@@ -133,7 +122,7 @@ test "a change after a look is a new trial, with a theory of its own" {
 test "a theory from another tab can be shown at once, and keeps its headline when it's dropped" {
   set_time_limit(120s)
   watcher = open_tab("/?trial={trial_b}")
-  writer = finish_each(["/?trial={trial_a}"])
+  writer = finish_on(desktop, [trial_a])
   watcher.click("Show me theory 1")
   expect shows_ending(watcher, trial_a, ending_a)
   writer.click("Undress all")
@@ -142,13 +131,13 @@ test "a theory from another tab can be shown at once, and keeps its headline whe
     writer.click("To the end")
   }
 
-  expect listed(watcher) == ["8", "7x", "6x", "5x", "4x", "3x", "2x", "0x"]
+  expect theory_numbers(watcher) == ["8", "7x", "6x", "5x", "4x", "3x", "2x", "0x"]
   expect watcher.texts(css(".eureka")) == ["Aha! {larder}"]
 }
 
 test "a look puts down the thing that's in hand" {
   set_time_limit(120s)
-  tab = finish_each(["/?trial={trial_a}"])
+  tab = finish_on(desktop, [trial_a])
   tab.click("carrot")
   expect tab.is_visible("Give to Dot")
   tab.click("Show me theory 1")
@@ -170,18 +159,18 @@ fn scroll_past_picture(tab: BrowserTab) {
 test "a tap on a phone scrolls the picture into sight, and leaves another tab as it was" {
   set_time_limit(120s)
   first = after_a_and_b()
-  phone = open_on_touch_screen("/?trial=9999-abcde-________________", 390, 800)
+  tab = open_on(phone, "/?trial=9999-abcde-________________")
   for (number, trial, ending) in [(2, trial_b, ending_b), (1, trial_a, ending_a)] {
-    scroll_past_picture(phone)
-    phone.tap("Show me theory {number}")
-    expect is_picture_in_sight(phone, phone.bounding_box(css("#margin")).y)
-    expect shows_ending(phone, trial, ending) and shows_ending(first, trial_b, ending_b)
+    scroll_past_picture(tab)
+    tab.tap("Show me theory {number}")
+    expect is_picture_in_sight(tab, tab.bounding_box(css("#margin")).y)
+    expect shows_ending(tab, trial, ending) and shows_ending(first, trial_b, ending_b)
 
     // The next tap lands on the same spot of the screen.
     wait(2s)
   }
 
-  expect not phone.overflows_horizontally(css("html"))
+  expect not tab.overflows_horizontally(css("html"))
 }
 
 test "on a desktop, the page scrolls only if the picture is out of sight" {
@@ -197,24 +186,23 @@ test "on a desktop, the page scrolls only if the picture is out of sight" {
   expect is_picture_in_sight(tab, 500.0) and shows_ending(tab, trial_b, ending_b)
 }
 
-const lunch_served = "153-abcde-______a____b____"
-
 test "a look at an earlier try stays in the experiment" {
   set_time_limit(120s)
-  tries = ["153-eabcd-______a____b____", lunch_served].map(trial => "/?experiment=1&trial={trial}")
-  tab = finish_each(tries)
+  first_try = "153-eabcd-______a____b____"
+  tab = finish_on(desktop, [first_try, solution(:lunch)], experiment: :lunch)
   tab.click("Show me theory 1")
-  expect tab.address() == tries[0] and warnings(tab) == 0 and tab.is_visible("Published earlier")
+  expect tab.address() == "/?experiment=1&trial={first_try}"
+  expect warnings(tab) == 0 and tab.is_visible("Published earlier")
   expect tab.texts(css(".goals li")) == ["Crossed: Popcorn on Edmund. The popcorn is on Dot."]
   tab.click("Undo")
-  expect tab.address() == tries[1] and tab.is_disabled("Undo")
+  expect tab.address() == solved(:lunch) and tab.is_disabled("Undo")
 }
 
 test "a look that the terms don't allow is a free swim, and Undo goes back into the experiment" {
   set_time_limit(120s)
   half_dressed = "153-abcde-______a_________"
   (trial, ending) = each((trial_b, ending_b), (half_dressed, "Dot hot kettle"))
-  tab = finish_each(["/?trial={trial}"])
+  tab = finish_on(desktop, [trial])
   lunch = "/?experiment=1&trial={half_dressed}"
   tab.visit(lunch)
   tab.click("Show me theory 1")
@@ -227,7 +215,7 @@ test "a look that the terms don't allow is a free swim, and Undo goes back into 
 
 test "going back into the experiment puts down a thing that isn't in its kit" {
   set_time_limit(120s)
-  tab = finish_each(["/?trial={trial_b}"])
+  tab = finish_on(desktop, [trial_b])
   tab.visit("/?experiment=1")
   tab.click("Show me theory 1")
   tab.click("carrot")
@@ -238,7 +226,7 @@ test "going back into the experiment puts down a thing that isn't in its kit" {
 
 test "a look that meets every goal publishes nothing until it's swum from the start" {
   set_time_limit(120s)
-  tab = finish_each(["/?trial={lunch_served}"])
+  tab = finish_on(desktop, [solution(:lunch)])
   tab.visit("/?experiment=1")
   tab.click("Show me theory 1")
   tab.type("Distance swum", "1632")

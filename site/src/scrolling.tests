@@ -2,13 +2,11 @@
 import random
 import test_tabs { BrowserTab, css, wait }
 import ./visit {
-  Device, desktop, Spot, ending_a, finish_on, larder, listed, map, open_on, phone, scroll_until,
-  scrolled, shows_ending, spot_on, swum, trial_a, trial_b,
+  Device, Spot, desktop, ending_a, finish_on, larder, map, open_on, phone, scroll_until, scrolled,
+  shows_ending, solved, spot_on, swum, theory_numbers, trial_a, trial_b,
 }
 
 with test_tabs
-
-const lunch_served = "/?experiment=1&trial=153-abcde-______a____b____"
 
 fn swipe_up_from_map(tab: BrowserTab, x: F64) {
   from = Spot { x, y: spot_on(tab, map).y }
@@ -26,19 +24,20 @@ test "swiping up from the map after a look only scrolls" {
   for x in [40.0, 350.0] {
     swipe_up_from_map(tab, x)
     expect shows_ending(tab, trial_a, ending_a) and tab.value(map) == "3264"
-    expect tab.texts(css(".eureka")) == ["Aha! {larder}"] and listed(tab) == ["2", "1x", "0x"]
+    expect tab.texts(css(".eureka")) == ["Aha! {larder}"]
+      and theory_numbers(tab) == ["2", "1x", "0x"]
   }
 }
 
 test "swiping up from the map's end doesn't publish an experiment" {
   set_time_limit(120s)
-  tab = open_on(phone, lunch_served)
+  tab = open_on(phone, solved(:lunch))
   _ = scroll_until(tab, map, 600.0)
   swipe_up_from_map(tab, 350.0)
   expect swum(tab) == 0 and tab.value(map) == "0"
-  expect listed(tab) == ["0"] and not tab.is_visible("Published!")
+  expect theory_numbers(tab) == ["0"] and not tab.is_visible("Published!")
   phone.press(tab, spot_on(tab, map, across: 0.95))
-  expect listed(tab) == ["1", "0x"] and tab.is_visible("Published!")
+  expect theory_numbers(tab) == ["1", "0x"] and tab.is_visible("Published!")
 }
 
 test "they swim on through a swipe from the map, and a tap on its middle stops them halfway" {
@@ -61,7 +60,7 @@ type Stage = at_start | halfway | playing | looking
 // A finish from here would write a theory and earn a stamp, unless it's a look.
 fn open_at(device: Device, stage: Stage) -> BrowserTab {
   tab = finish_on(device, ["153-eabcd-______a____b____"])
-  tab.visit(lunch_served)
+  tab.visit(solved(:lunch))
   match stage {
     :at_start => {}
     :halfway => tab.type(map, "1632")

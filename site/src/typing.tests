@@ -1,8 +1,8 @@
 // A crack's number that has been typed, without Enter, before something else is pressed or dragged.
 import test_tabs { BrowserTab, css, wait }
 import ./visit {
-  Device, cards, desktop, ending_a, finish_on, larder, listed, map, open_on, phone, scroll_until,
-  shows_ending, spot_on, swum, trial_a, warnings,
+  Device, cards, desktop, ending_a, finish_on, larder, map, open_on, phone, scroll_until,
+  shows_ending, solved, spot_on, swum, theory_numbers, trial_a, warnings,
 }
 
 with test_tabs
@@ -61,7 +61,7 @@ test "one click on Show me takes the typed number, and then shows the ending" {
   expect tab.address() == "/?trial={crowded}" and tab.value(field) == "357" and swum(tab) == 3264
   expect tab.texts(css(".inventory p", showing: "On the ice"))
     == ["On the ice: Viking helmet, inflated glove, squid."]
-  expect listed(tab) == ["1", "0x"]
+  expect theory_numbers(tab) == ["1", "0x"]
   tab.click("Undo")
   expect tab.address() == "/?trial=42-dbcae-deaaaaceeadaecce" and swum(tab) == 0
 }
@@ -218,8 +218,7 @@ test "one press on Another crack takes the typed number first, so there are two 
 
 test "in an experiment, one press on To the end refuses the typed number, and still publishes" {
   set_time_limit(120s)
-  address = "/?experiment=1&trial=153-abcde-______a____b____"
-  tab = type_and_press(each(desktop, phone), address, "To the end")
+  tab = type_and_press(each(desktop, phone), solved(:lunch), "To the end")
   expect tab.has_text(css(".toast"), "This experiment is in crack 153 only.")
   expect tab.value(field) == "153" and swum(tab) == 3264 and cards(tab)[4] == "Edmund popcorn"
   expect tab.is_visible("Published!")

@@ -1,7 +1,8 @@
 // Steps and questions that the page tests share.
-import test_tabs { BoundingBox, BrowserTab, css, open_blank_tab, open_tab, wait }
+import test_tabs { BoundingBox, BrowserTab, css, open_blank_tab, wait }
 import ./rules/code
-import ./rules/samples { dressed }
+import ./rules/experiments { Experiment }
+import ./rules/samples { dressed, solution }
 import ./rules/setup { Narwhal }
 import ./rules/wardrobe { Item }
 
@@ -12,22 +13,28 @@ pub const ending_b = "Bjorn magnet, expensive thermometer, squid, Viking helmet"
 pub const larder = "The narwhal at the back is the pod's larder."
 pub const map = "Distance swum"
 
-pub fn open_with(outfits: [(Item, Narwhal)]) -> BrowserTab {
-  open_tab("/?trial={code.encode(dressed(outfits))}")
+pub fn address_of(trial: Str, experiment: Experiment? = none) -> Text {
+  if experiment is some(open) {
+    "/?experiment={open.number}&trial={trial}"
+  } else {
+    "/?trial={trial}"
+  }
 }
 
-pub fn open_on_touch_screen(address: Str, width: Int, height: Int) -> BrowserTab {
-  tab = open_blank_tab()
-  tab.add_touch_screen()
-  tab.resize(width, height)
-  tab.visit(address)
-  tab
+// The address of a trial that publishes the experiment.
+pub fn solved(experiment: Experiment) -> Text {
+  address_of(solution(experiment), experiment: experiment)
+}
+
+pub fn open_with(outfits: [(Item, Narwhal)], device: Device = desktop) -> BrowserTab {
+  open_on(device, address_of(code.encode(dressed(outfits))))
 }
 
 // A touch screen, which is worked by a finger, or else a window that's worked by a mouse.
 pub data Device { width: Int, height: Int, is_touched: Bool = false }
 
 pub const phone = Device { width: 390, height: 800, is_touched: true }
+pub const tall_phone = Device { ..phone, height: 844 }
 pub const desktop = Device { width: 1280, height: 800 }
 
 pub fn open_on(device: Device, address: Str, browser: Str = "tab") -> BrowserTab {
@@ -39,10 +46,17 @@ pub fn open_on(device: Device, address: Str, browser: Str = "tab") -> BrowserTab
   tab
 }
 
-pub fn finish_on(device: Device, trials: [Str], browser: Str = "tab") -> BrowserTab {
-  tab = open_on(device, "/?trial={trials[0]}", browser: browser)
-  for index, trial in trials {
-    if index > 0 { tab.visit("/?trial={trial}") }
+// Opens each trial in turn in one tab, and goes to its end.
+pub fn finish_on(
+  device: Device,
+  trials: [Str],
+  experiment: Experiment? = none,
+  browser: Str = "tab",
+) -> BrowserTab {
+  addresses = trials.map(trial => address_of(trial, experiment: experiment))
+  tab = open_on(device, addresses[0], browser: browser)
+  for index, address in addresses {
+    if index > 0 { tab.visit(address) }
     if device.is_touched { tab.tap("To the end") } else { tab.click("To the end") }
   }
 
@@ -102,18 +116,17 @@ pub fn Device.slide(self, tab: BrowserTab, from: Spot, to: Spot) {
   @up(tab)
 }
 
+// Begins a drag, by resting a finger on the spot, or by pressing there and nudging the mouse.
+pub fn Device.pick_up(self, tab: BrowserTab, at: Spot) {
+  @down(tab, at)
+  if @is_touched { wait(1s) } else { @move(tab, at.plus(7.0, 3.0)) }
+}
+
 // How far the picture shows them to have swum.
 pub fn swum(tab: BrowserTab) -> Int {
   shift = tab.attribute(css("#stage .ice"), "transform") else panic("the ice has no position")
-  -(shift.cut('(').1?.cut(' ').0.to_int() else panic("{shift} isn't a distance"))
-}
-
-pub fn drag(tab: BrowserTab, target: Str, to_selector: Str) {
-  box = tab.bounding_box(css(to_selector))
-  tab.hover(target)
-  tab.pointer_down()
-  tab.point_at(css("body"), box.x + box.width / 2.0, box.y + min(box.height / 2.0, 200.0))
-  tab.pointer_up()
+  along = shift.strip_prefix("translate(")?.strip_suffix(" 0)")?.to_int()
+  -(along else panic("{shift} isn't along the crack"))
 }
 
 pub fn dress(tab: BrowserTab, item: Item, narwhal: Narwhal) {
@@ -135,7 +148,7 @@ pub fn shows_ending(tab: BrowserTab, trial: Str, card: Str) -> Bool {
 }
 
 // Each theory's number, newest first, with an x if it's crossed out.
-pub fn listed(tab: BrowserTab) -> List<Text> {
+pub fn theory_numbers(tab: BrowserTab) -> List<Text> {
   tab.texts(css(".standing .idea")).map(idea => Text(idea.cut('.').0))
     + tab.texts(css(".crossed-out .idea")).map(idea => "{idea.cut('.').0}x")
 }

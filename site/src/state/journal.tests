@@ -1,15 +1,10 @@
 import test_tabs { BrowserTab, css, open_tab, wait }
-import ../rules/samples { solution }
-import ../visit { cards, dress }
+import ../visit { cards, dress, solved }
 
 with test_tabs
 
-fn solved(experiment: Experiment) -> Text {
-  "/?experiment={experiment.number}&trial={solution(experiment)}"
-}
-
 // The list's tally, and then the experiments that it shows stamped.
-fn listed(tab: BrowserTab) -> List<Text> {
+fn stamps_shown(tab: BrowserTab) -> List<Text> {
   tab.click("Experiments")
   shown = tab.texts(css("dialog h2")) + tab.texts(css(".catalog li:has(.stamp) button"))
   tab.click("Close")
@@ -31,29 +26,31 @@ test "Lunch is stamped at the finish, and stays so through a reload and a failur
   dress(tab, :kettle, :agnes)
   dress(tab, :corn, :bjorn)
   tab.type("Distance swum", "3260")
-  expect not tab.is_visible("Published!") and listed(tab) == ["Published: 0 of 6"]
+  expect not tab.is_visible("Published!") and stamps_shown(tab) == ["Published: 0 of 6"]
   tab.click("Carry on")
   wait(2s)
   expect cards(tab)[3..] == ["Dot hot kettle", "Edmund popcorn"]
-  expect tab.is_visible("Published!") and listed(tab) == ["Published: 1 of 6", "1. Lunch"]
+  expect tab.is_visible("Published!") and stamps_shown(tab) == ["Published: 1 of 6", "1. Lunch"]
   tab.reload()
-  expect tab.is_visible("Published!") and listed(tab) == ["Published: 1 of 6", "1. Lunch"]
+  expect tab.is_visible("Published!") and stamps_shown(tab) == ["Published: 1 of 6", "1. Lunch"]
 
   tab.drag(css("strong", text: "Edmund"), css("strong", text: "Agnes"))
   wait(1s)
   expect ending(tab) == ["Dot popcorn, hot kettle"]
   expect tab.texts(css(".goals li")) == ["Crossed: Popcorn on Edmund. The popcorn is on Dot."]
-  expect tab.is_visible("Published earlier") and listed(tab) == ["Published: 1 of 6", "1. Lunch"]
+  expect tab.is_visible("Published earlier")
+    and stamps_shown(tab) == ["Published: 1 of 6", "1. Lunch"]
 }
 
 test "Leave no trace is published once the sombrero has moved to Clive" {
   set_time_limit(120s)
   tab = open_tab("/?experiment=2&trial=153-bcade-d_____ba________")
   tab.click("To the end")
-  expect not tab.is_visible("Published!") and listed(tab) == ["Published: 0 of 6"]
+  expect not tab.is_visible("Published!") and stamps_shown(tab) == ["Published: 0 of 6"]
   dress(tab, :sombrero, :clive)
   expect ending(tab) == ["Dot hot kettle", "Edmund sombrero, inflated glove"]
-  expect tab.is_visible("Published!") and listed(tab) == ["Published: 1 of 6", "2. Leave no trace"]
+  expect tab.is_visible("Published!")
+    and stamps_shown(tab) == ["Published: 1 of 6", "2. Leave no trace"]
 }
 
 test "two tabs publish two experiments each, and both show all four" {
@@ -74,7 +71,7 @@ test "two tabs publish two experiments each, and both show all four" {
     "Dot hot kettle, Viking helmet",
   ]
   for tab in [first, second] {
-    expect listed(tab)
+    expect stamps_shown(tab)
       == ["Published: 4 of 6", "3. Peer review", "4. The budget", "5. Magic show", "6. Fair shares"]
   }
 }
@@ -90,14 +87,14 @@ test "two tabs that finish at the same moment keep both stamps" {
 
   wait(2s)
   for tab in tabs {
-    expect listed(tab) == ["Published: 2 of 6", "1. Lunch", "4. The budget"]
+    expect stamps_shown(tab) == ["Published: 2 of 6", "1. Lunch", "4. The budget"]
   }
 }
 
 test "a link that breaks the terms publishes nothing, though Edmund gets the popcorn" {
   tab = open_tab("/?experiment=1&trial=153-abcde-______d____d____")
   expect ending(tab).any(card => card.starts_with("Edmund popcorn"))
-  expect listed(tab) == ["Published: 0 of 6"]
+  expect stamps_shown(tab) == ["Published: 0 of 6"]
 }
 
 test "after Free swim, the same trial ends the same way and publishes nothing" {
@@ -105,7 +102,7 @@ test "after Free swim, the same trial ends the same way and publishes nothing" {
   tab.click("Free swim")
   expect tab.address() == "/?trial=153-abcde-______a____b____" and tab.is_disabled("Undo")
   expect ending(tab) == ["Dot hot kettle", "Edmund popcorn"]
-  expect listed(tab) == ["Published: 0 of 6"]
+  expect stamps_shown(tab) == ["Published: 0 of 6"]
 }
 
 test "an experiment adds to the theories and discoveries that were already saved" {
@@ -123,5 +120,5 @@ test "the stamp still shows when the browser has no room to save it" {
   tab = open_tab(solved(:lunch))
   tab.set_storage_full(true)
   tab.click("To the end")
-  expect listed(tab) == ["Published: 1 of 6", "1. Lunch"]
+  expect stamps_shown(tab) == ["Published: 1 of 6", "1. Lunch"]
 }

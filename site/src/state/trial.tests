@@ -1,5 +1,5 @@
 import test_tabs { BrowserTab, css, open_tab, wait }
-import ../visit { cards, drag, dress, warnings, wearer }
+import ../visit { cards, desktop, dress, solved, spot_on, warnings, wearer }
 
 with test_tabs
 
@@ -26,7 +26,12 @@ test "nobody moves until the whole kit is worn, and the page says what's missing
 test "a second thing is refused, whether it's clicked or dragged, and stays in the margin" {
   set_time_limit(120s)
   tab = open_tab("/?experiment=1&trial=153-abcde-______a_________")
-  if each(false, true) { drag(tab, "corn cob", "#lane-agnes") } else { dress(tab, :corn, :agnes) }
+  if each(false, true) {
+    desktop.slide(tab, spot_on(tab, "corn cob"), spot_on(tab, css("#lane-agnes")))
+  } else {
+    dress(tab, :corn, :agnes)
+  }
+
   expect is_refused(tab, "Agnes may start with 1 thing at most.")
   expect wearer(tab, :corn).is_empty() and tab.is_disabled("Undo")
 }
@@ -57,7 +62,7 @@ test "no control moves the signed thing, or changes the crack" {
 }
 
 test "a refusal doesn't stop a swim" {
-  tab = open_tab("/?experiment=1&trial=153-abcde-______a____b____")
+  tab = open_tab(solved(:lunch))
   tab.set_frame_rate(4)
   tab.click("Let them swim!")
   wait(1s)
@@ -90,6 +95,6 @@ test "dragging along the map is refused once, and so is dragging the signed thin
   for x in [300.0, 500.0, 800.0] { tab.point_at("Distance swum", x, 20.0) }
   tab.pointer_up()
   expect tab.value("Distance swum") == "0" and is_refused(tab, "Still to be worn")
-  drag(tab, css("[data-form=glove]"), "aside")
+  desktop.slide(tab, spot_on(tab, css("[data-form=glove]")), spot_on(tab, css("aside"), down: 0.2))
   expect wearer(tab, :glove) == ["for Agnes"] and is_refused(tab, "Agnes signed")
 }

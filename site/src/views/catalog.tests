@@ -1,5 +1,5 @@
 import test_tabs { BoundingBox, BrowserTab, css, open_tab, wait }
-import ../visit { cards, dress, is_inside, open_on_touch_screen, swum }
+import ../visit { Device, cards, dress, is_inside, open_on, swum }
 
 with test_tabs
 
@@ -75,7 +75,7 @@ test "opening an experiment stops the swim, and puts down what was in hand" {
 
 test "on a small phone the list fits, and its last experiment can be reached" {
   set_time_limit(120s)
-  tab = open_on_touch_screen("/", 320, 568)
+  tab = open_on(Device { width: 320, height: 568, is_touched: true }, "/")
   tab.tap("Experiments")
   wait(1s)
   window = BoundingBox { x: 0.0, y: 0.0, width: 320.0, height: 568.0 }

@@ -9,16 +9,11 @@ import ../rules/samples { dressed }
 import ../rules/setup { Narwhal, Rank }
 import ../rules/swim { Swim }
 import ../rules/wardrobe { Form, Item }
-import ../visit { cards, open_with }
+import ../visit { Device, cards, desktop, open_with, tall_phone }
 
 with test_tabs
 
 const slider_step = 4
-
-table Screen | width: Int | height: Int {
-  desktop    | 1280       | 800
-  phone      | 390        | 844
-}
 
 // Bjorn gets the thing, along with whatever it takes to give it this form.
 fn outfits_for(form: Form) -> List<(Item, Narwhal)> {
@@ -45,13 +40,16 @@ fn last_stop(form: Form, is_crumpled: Bool) -> (Int, Rank) {
 }
 
 // An element's least and greatest corners, in centimeters along the crack and across it.
-fn extent(tab: BrowserTab, screen: Screen, selector: Str) -> (Point, Point) {
+fn extent(tab: BrowserTab, device: Device, selector: Str) -> (Point, Point) {
   stage = tab.bounding_box(css("#stage"))
   cm_per_pixel = 1420.0 / max(stage.width, stage.height)
   box = tab.bounding_box(css(selector))
-  (corner, size) = match screen {
-    :desktop => (Point(box.x, box.y), Point(box.width, box.height))
-    :phone => (Point(-box.y - box.height, box.x), Point(box.height, box.width))
+
+  // On a narrow screen, they swim up the page.
+  (corner, size) = if device.width <= 820 {
+    (Point(-box.y - box.height, box.x), Point(box.height, box.width))
+  } else {
+    (Point(box.x, box.y), Point(box.width, box.height))
   }
 
   (corner * cm_per_pixel, (corner + size) * cm_per_pixel)
@@ -84,15 +82,15 @@ fn y_at(wall: [Point], x: F64) -> F64 {
 }
 
 // The least water between a thing and each wall, in centimeters. It's negative if the ink crosses.
-fn clearances(tab: BrowserTab, screen: Screen, form: Form) -> [F64; 2] {
+fn clearances(tab: BrowserTab, device: Device, form: Form) -> [F64; 2] {
   piece = "#stage [data-form={form.name}]"
   var marks = List<Point>()
   for number in 1..=tab.count(css("{piece} path")) {
     marks.append(points_of(tab, "{piece} path:nth-of-type({number})"))
   }
 
-  ink = stretched(marks, extent(tab, screen, piece))
-  walls = stretched(points_of(tab, "#stage .walls"), extent(tab, screen, "#stage .walls"))
+  ink = stretched(marks, extent(tab, device, piece))
+  walls = stretched(points_of(tab, "#stage .walls"), extent(tab, device, "#stage .walls"))
   var north = 1000.0, south = 1000.0
   for it in ink {
     north = min(north, it.y - y_at(walls[..walls.size / 2], it.x))
@@ -104,17 +102,16 @@ fn clearances(tab: BrowserTab, screen: Screen, form: Form) -> [F64; 2] {
 
 test "on the screen, each thing comes off just as it touches both walls, fresh or crumpled" {
   set_time_limit(300s)
-  screen = each(Screen.all)
+  device = each(desktop, Device { ..tall_phone, is_touched: false })
   for form in Form.all.filter(it => it.width > tightest) {
-    tab = open_with(outfits_for(form))
-    tab.resize(screen.width, screen.height)
+    tab = open_with(outfits_for(form), device: device)
     for is_crumpled in [false, true] {
       (stop, rank) = last_stop(form, is_crumpled)
       tab.type("Distance swum", "{stop}")
       expect cards(tab)[rank].contains(form.label)
 
       // A wall closes in by less than 2 cm from one of the slider's stops to the next.
-      for clearance in clearances(tab, screen, form) { expect -4.0 <= clearance <= 2.0 }
+      for clearance in clearances(tab, device, form) { expect -4.0 <= clearance <= 2.0 }
       tab.type("Distance swum", "{stop + slider_step}")
       expect not cards(tab)[rank].contains(form.label)
     }

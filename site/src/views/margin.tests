@@ -1,24 +1,30 @@
 import test_tabs { css, open_tab, wait }
 import ../rules/setup { Narwhal }
-import ../visit { desktop, drag, finish_on, is_inside, open_on_touch_screen, swum, trial_a, wearer }
+import ../visit {
+  Device, desktop, finish_on, is_inside, open_on, spot_on, swum, tall_phone, trial_a, wearer,
+}
 
 with test_tabs
 
 test "a thing is dragged onto a narwhal, then to another, and then back to the margin" {
   tab = open_tab("/")
-  drag(tab, "magnet", "#lane-dot")
+  desktop.slide(tab, spot_on(tab, "magnet"), spot_on(tab, css("#lane-dot")))
   expect wearer(tab, :magnet) == ["for Dot"]
   expect tab.bounding_box(css("[data-form=magnet]")).overlaps(tab.bounding_box(css(".is-dot")))
-  drag(tab, css("[data-form=sombrero]"), "#lane-edmund")
+  desktop.slide(tab, spot_on(tab, css("[data-form=sombrero]")), spot_on(tab, css("#lane-edmund")))
   expect wearer(tab, :sombrero) == ["for Edmund"]
-  drag(tab, css("[data-form=sombrero]"), "aside")
+  desktop.slide(
+    tab,
+    spot_on(tab, css("[data-form=sombrero]")),
+    spot_on(tab, css("aside"), down: 0.2),
+  )
   expect wearer(tab, :sombrero).is_empty() and tab.count(css("#stage .piece")) == 4
 }
 
 test "a drop that misses, or a drag that's called off, changes nothing" {
   tab = open_tab("/")
   before = tab.screen()
-  drag(tab, "magnet", "h1")
+  desktop.slide(tab, spot_on(tab, "magnet"), spot_on(tab, css("h1")))
   tab.hover("tutu")
   tab.pointer_down()
   tab.point_at(css("#stage"), 150.0, 0.0)
@@ -45,7 +51,7 @@ test "a finger drags a thing too, unless it's interrupted" {
 
 test "a slow tap on a thing in the margin doesn't take it off its narwhal" {
   set_time_limit(120s)
-  tab = open_on_touch_screen("/", 390, 844)
+  tab = open_on(tall_phone, "/")
   tab.finger_down("sombrero", 30.0, 30.0)
   wait(1s)
   tab.finger_up()
@@ -55,27 +61,19 @@ test "a slow tap on a thing in the margin doesn't take it off its narwhal" {
 test "a thing that's put down where it was picked up keeps its wearer, wherever that is" {
   set_time_limit(300s)
   address = "/?trial=153-abcde-a___e__________c"
-  (width, height, is_finger) = each((1280, 800, false), (390, 844, true))
-  tab = open_on_touch_screen(address, width, height)
+  device = each(desktop, tall_phone)
+
+  // The desktop has a touch screen too, though it's worked by its mouse.
+  tab = open_on(Device { ..device, is_touched: true }, address)
 
   // The sombrero is worn, then aloft, and then on Edmund. The tutu ends up on the ice.
-  for swum in [0, 200, 3264] {
+  for distance in [0, 200, 3264] {
     for thing in ["#shelf-sombrero", "#shelf-wig", "[data-form=sombrero]", "[data-form=tutu]"] {
-      tab.type("Distance swum", "{swum}")
+      tab.type("Distance swum", "{distance}")
       tab.hover(css("h1"))
-      (box, body) = (tab.bounding_box(css(thing)), tab.bounding_box(css("body")))
-      (x, y) = (box.x + box.width / 2.0, box.y + box.height / 2.0 - body.y)
-      if is_finger {
-        tab.finger_down(css("body"), x, y)
-        wait(1s)
-      } else {
-        tab.point_at(css("body"), x, y)
-        tab.pointer_down()
-        tab.point_at(css("body"), x + 7.0, y + 3.0)
-      }
-
+      device.pick_up(tab, spot_on(tab, css(thing)))
       expect tab.count(css(".dragged")) == 1
-      if is_finger { tab.finger_up() } else { tab.pointer_up() }
+      device.up(tab)
       tab.press("escape")
       expect tab.address() == address
     }
@@ -84,7 +82,7 @@ test "a thing that's put down where it was picked up keeps its wearer, wherever 
 
 test "on a short phone, tapping a thing doesn't scroll away from Edmund" {
   set_time_limit(120s)
-  tab = open_on_touch_screen("/", 390, 600)
+  tab = open_on(Device { width: 390, height: 600, is_touched: true }, "/")
   tab.scroll_by(css("main"), 0.0, 300.0)
   wait(1s)
   lane = tab.bounding_box(css("#lane-edmund"))
@@ -95,7 +93,7 @@ test "on a short phone, tapping a thing doesn't scroll away from Edmund" {
 test "on a phone, any narwhal that's in sight is dressed and undressed without the page moving" {
   set_time_limit(300s)
   (width, height) = each((320, 568), (667, 375))
-  tab = open_on_touch_screen("/?trial=153-abcde-________________", width, height)
+  tab = open_on(Device { width, height, is_touched: true }, "/?trial=153-abcde-________________")
   for narwhal in Narwhal.all {
     lane = css("#lane-{narwhal.name}")
     tab.scroll_by(css("#margin"), 0.0, tab.bounding_box(lane).y - 80.0)
@@ -119,7 +117,7 @@ test "on a phone, any narwhal that's in sight is dressed and undressed without t
 
 test "on a small tablet, Back to the margin doesn't cover Edmund" {
   set_time_limit(120s)
-  tab = open_on_touch_screen("/", 834, 1194)
+  tab = open_on(Device { width: 834, height: 1194, is_touched: true }, "/")
   tab.tap("tutu")
   expect not tab.bounding_box("Back to the margin")
     .overlaps(tab.bounding_box(css("#stage .is-edmund")))
@@ -127,7 +125,7 @@ test "on a small tablet, Back to the margin doesn't cover Edmund" {
 
 test "at any width, each place to put a thing has a spot of its own, which holds its words" {
   set_time_limit(120s)
-  tab = open_on_touch_screen("/", 320, 1200)
+  tab = open_on(Device { width: 320, height: 1200, is_touched: true }, "/")
   tab.tap("tutu")
   for width in [320, 390, 820, 821, 1024, 1280, 1920] {
     tab.resize(width, 1200)

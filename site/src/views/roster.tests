@@ -1,6 +1,6 @@
 import test_tabs { css, open_tab, role, wait }
 import ../rules/setup { Narwhal }
-import ../visit { cards, is_inside, open_on_touch_screen, wearer }
+import ../visit { Device, cards, is_inside, open_on, tall_phone, wearer }
 
 with test_tabs
 
@@ -38,7 +38,10 @@ test "dragging a card moves its narwhal, outfit and all" {
 
 test "on a phone, a tap on Bjorn's name dresses Bjorn, however much Agnes has on" {
   set_time_limit(120s)
-  tab = open_on_touch_screen("/?trial=153-abcde-aaa_aaaaaaaaaaaa", 320, 800)
+  tab = open_on(
+    Device { width: 320, height: 800, is_touched: true },
+    "/?trial=153-abcde-aaa_aaaaaaaaaaaa",
+  )
   tab.tap("wig")
   name = tab.bounding_box(css("strong", text: "Bjorn"))
   tab.finger_down(css("body"), name.x + 20.0, name.y + name.height / 2.0)
@@ -48,7 +51,7 @@ test "on a phone, a tap on Bjorn's name dresses Bjorn, however much Agnes has on
 
 test "at any size and with any load, a card stays in its narwhal's lane, and shows all it has" {
   set_time_limit(300s)
-  tab = open_on_touch_screen("/", 320, 800)
+  tab = open_on(Device { width: 320, height: 800, is_touched: true }, "/")
   for count in 1..=16 {
     loaded = Narwhal.all[count % 5]
     tab.visit("/?trial=153-abcde-{loaded.name[..1].repeat(count)}{"_".repeat(16 - count)}")
@@ -107,7 +110,7 @@ test "whatever a tooltip tells the mouse, one tells the keyboard too" {
 
 test "on a phone, a card is moved by a finger that rests on it, or by two taps" {
   set_time_limit(120s)
-  tab = open_on_touch_screen("/", 390, 844)
+  tab = open_on(tall_phone, "/")
   if each(false, true) {
     tab.finger_down(css(".load [data-tip=sombrero]"), 10.0, 10.0)
     wait(1s)

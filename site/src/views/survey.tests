@@ -1,6 +1,6 @@
 import test_tabs { css, open_tab, wait }
 import ../rules/crack { Crack }
-import ../visit { cards, listed, map, open_on, phone, scroll_until, spot_on, swum, trial_a }
+import ../visit { cards, map, open_on, phone, scroll_until, spot_on, swum, theory_numbers, trial_a }
 
 with test_tabs
 
@@ -46,7 +46,7 @@ test "the keys wind the swim, and going back to the start forgets no discovery" 
   for _ in 0..2 { tab.press("right") }
   expect swum(tab) == 8 and tab.value(map) == "8"
   tab.press("end")
-  expect swum(tab) == 3264 and listed(tab) == ["1", "0x"]
+  expect swum(tab) == 3264 and theory_numbers(tab) == ["1", "0x"]
   tab.press("home")
   expect swum(tab) == 0 and tab.is_visible("New to science: 1 of 11")
 }
