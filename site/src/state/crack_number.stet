@@ -1,6 +1,7 @@
 // The field that has the crack's number. presses.stet decides when what's typed there is entered.
 import widgets/toasts
 import ../rules/setup { max_seed }
+import ./changes
 import ./numerals
 import ./trial
 
@@ -16,7 +17,7 @@ pub fn retype(text: Str) { @typed = text }
 pub fn enter() {
   text = @typed.take() else return
   if numerals.read_seed(text) is some(seed) {
-    trial.choose_crack(seed)
+    changes.choose_crack(seed)
   } else {
     toasts.show("Cracks are numbered from 1 to {max_seed}.", kind: :warning)
   }

@@ -3,6 +3,7 @@ import page
 import extra/sortable/dragging
 import ../rules/setup { Narwhal }
 import ../rules/wardrobe { Item }
+import ./changes
 import ./playback
 import ./screen { wobble }
 import ./trial
@@ -34,7 +35,7 @@ pub fn choose(item: Item) {
 // With none, the item goes back to the margin.
 pub fn hand_to(wearer: Narwhal?) {
   item = @held else return
-  trial.give(item, wearer)
+  changes.give(item, wearer)
   let_go()
 }
 

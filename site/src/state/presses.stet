@@ -9,11 +9,12 @@
 // If you're adding a control:
 //
 // - A button needs nothing, since the number is entered before its click. If it's disabled at the
-//   finish, or with nothing to undo, ask `can_swim_further` or `can_undo`, and not the trial.
+//   finish, or with nothing to undo, it goes by this file's `can_swim_further` or `can_undo`.
 // - Winding the swim needs nothing, since `playback.wind_to` enters the number.
 // - Any other drag calls `enter_number` as it begins, since it may leave the focus in the field.
 import browser
 import ./crack_number
+import ./history
 import ./second_press
 import ./trial
 
@@ -32,7 +33,7 @@ var is_about_to_enter = false
 
 pub live found_them_swimming = @was_playing and not @is_by_key
 pub live can_swim_further = not trial.is_over or @is_about_to_enter
-pub live can_undo = trial.can_undo or @is_about_to_enter
+pub live can_undo = history.can_undo or @is_about_to_enter
 
 pub fn enter_number() {
   @is_about_to_enter = false

@@ -2,6 +2,7 @@
 import widgets/dialog
 import ../notes/wording
 import ../rules/experiments { Experiment }
+import ../state/changes
 import ../state/dressing
 import ../state/journal
 import ../state/trial
@@ -15,13 +16,13 @@ pub view ExperimentButtons() {
   // What's in hand may not be in the kit.
   fn open(experiment: Experiment) {
     dressing.let_go()
-    trial.open_experiment(experiment)
+    changes.open_experiment(experiment)
     @is_listing = false
   }
 
   // The button that was pressed is about to go, so the focus moves to its neighbor.
   fn leave() {
-    trial.leave_experiment()
+    changes.leave_experiment()
     Window.focus("experiments")
   }
 

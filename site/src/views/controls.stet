@@ -1,6 +1,8 @@
 import browser
 import widgets/toasts
 import ../rules/piece { finish }
+import ../state/changes
+import ../state/history
 import ../state/playback
 import ../state/presses
 import ../state/trial
@@ -30,11 +32,11 @@ pub view SwimButtons() {
 
 pub view OutfitButtons() {
   <div class="buttons">
-    <button on.click={trial.deal()}><Hand text="Surprise me"/></button>
-    <button disabled={trial.swim.pieces.is_empty()} on.click={trial.undress()}>
+    <button on.click={changes.deal()}><Hand text="Surprise me"/></button>
+    <button disabled={trial.swim.pieces.is_empty()} on.click={changes.undress()}>
       <Hand text="Undress all"/>
     </button>
-    <button disabled={not presses.can_undo} on.click={trial.undo_change()}>
+    <button disabled={not presses.can_undo} on.click={history.go_back()}>
       <Hand text="Undo"/>
     </button>
     <button on.click={await copy_link()}><Hand text="Copy link"/></button>

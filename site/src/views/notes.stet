@@ -1,6 +1,7 @@
 // The scientist's notes, below the picture.
 import ../notes/observations
 import ../notes/theories { Theory }
+import ../state/changes
 import ../state/notebook
 import ../state/presses
 import ../state/second_press
@@ -92,7 +93,7 @@ action show(theory: Theory) {
   restart if running
 
   if not presses.is_by_key { second_press.ignore_for_a_second() }
-  trial.show_evidence(theory)
+  changes.show_evidence(theory)
   await next_draw()
   Window.scroll_into_view("picture")
 }

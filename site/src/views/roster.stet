@@ -2,6 +2,7 @@
 // line.
 import extra/sortable
 import ../rules/setup { Narwhal }
+import ../state/changes
 import ../state/presses
 import ../state/screen
 import ../state/trial
@@ -14,7 +15,7 @@ pub view Roster() {
     narwhal => narwhal,
     narwhal => Text(narwhal.label),
     flow: if screen.is_narrow { :down } else { :across },
-    on.move: trial.move(value.id, value.to.index),
+    on.move: changes.move(value.id, value.to.index),
   )
 
   task enter_number_at_lift {

@@ -4,6 +4,7 @@ import ../ink/point { Point }
 import ../ink/staging
 import ../rules/piece { Distance, finish }
 import ../rules/setup { last_rank }
+import ../state/changes
 import ../state/crack_number
 import ../state/playback
 import ../state/presses
@@ -112,6 +113,6 @@ view SeedChooser() {
         on.blur={presses.leave_field()}
       />
     </label>
-    <button on.click={trial.find_another_crack()}><Hand text="Another crack"/></button>
+    <button on.click={changes.find_another_crack()}><Hand text="Another crack"/></button>
   </div>
 }
