@@ -5,7 +5,7 @@ import ../rules/setup { Narwhal }
 import ../rules/wardrobe { Item }
 import ./changes
 import ./playback
-import ./screen { wobble }
+import ./presses { wobble }
 import ./trial
 
 pub var held: Item? = none

@@ -18,6 +18,9 @@ import ./history
 import ./second_press
 import ./trial
 
+// How many pixels a finger or a mouse may stray without meaning to go anywhere.
+pub const wobble = 16.0
+
 type Pointer = up | down | down_after_leaving_field
 
 var pointer = Pointer.up

@@ -1,6 +1,3 @@
-// How many pixels a finger or a mouse may stray without meaning to go anywhere.
-pub const wobble = 16.0
-
 // On a narrow screen the narwhals swim up the page. The style sheets use the same width.
 pub var is_narrow = measure()
 

@@ -26,7 +26,7 @@ label input {
 .window { fill: #ffe36e40; stroke-dasharray: 5 3; }
 .swimmer { fill: var(--ink); }
 
-/* The slider is invisible, and its thumb lies exactly over the dashed window. */
+/* The slider is invisible. */
 .map input {
   position: absolute;
   inset: 0;
@@ -39,6 +39,8 @@ label input {
   touch-action: pan-y;
 }
 
+/* Its thumb lies exactly over the dashed window, which is 1420 cm by 330, on a map of 4684 cm.
+   Those are 30.3% and 7% of the map's length, as ink/chart.stet gives it. */
 .map input::-webkit-slider-thumb { width: 30.3cqw; height: 7cqw; appearance: none; }
 .map input::-moz-range-thumb { width: 30.3cqw; height: 7cqw; }
 

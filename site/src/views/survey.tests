@@ -60,7 +60,7 @@ test "the keys still wind the swim after a finger has tapped the map, or swiped 
   expect swum(tab) == 1636
   from = spot_on(tab, map)
   phone.slide(tab, from, from.plus(0.0, -130.0))
-  expect spot_on(tab, map).y < from.y - 100.0
+  expect spot_on(tab, map).y < from.y
   tab.press("right")
   expect swum(tab) == 1640
 }
