@@ -1,18 +1,13 @@
 // The item in the person's hand. It gets there by a drag, or by a click, a tap or a key.
-import page
 import extra/sortable/dragging
 import ../rules/setup { Narwhal }
 import ../rules/wardrobe { Item }
+import ./aiming
 import ./changes
 import ./playback
-import ./presses { wobble }
 import ./trial
 
 pub var held: Item? = none
-var pressed_at = dragging.Point { x: 0.0, y: 0.0 }
-
-// Where the top of the picture would be if the page hadn't been scrolled since the press.
-var unscrolled_top = 0.0
 
 // The narwhal that would get a dragged item if it were dropped now.
 pub var target: Narwhal? = none
@@ -22,8 +17,7 @@ pub live drag =
 
 pub fn begin_drag(item: Item, event: PointerEvent) {
   if @drag.begin(item, event.handle) {
-    @pressed_at = dragging.Point { x: event.client_x, y: event.client_y }
-    @unscrolled_top = picture_top()
+    aiming.begin(dragging.Point { x: event.client_x, y: event.client_y })
   }
 }
 
@@ -64,14 +58,12 @@ fn pick_up(item: Item) {
   @held = item
 }
 
-// Calling the narwhals back may move the picture, which isn't a scroll.
+// Calling the narwhals back may move the picture.
 action lift(item: Item) {
   restart if running
 
-  top = picture_top()
   pick_up(item)
-  await next_draw()
-  @unscrolled_top += picture_top() - top
+  await aiming.allow_for_redraw()
   aim()
 }
 
@@ -89,25 +81,11 @@ fn drop() {
   hand_to(@target)
 }
 
+// A slow tap or an unsteady click lifts the item too, and mustn't change who has it.
 fn aim() {
-  @target = Narwhal.all.first_where(narwhal => is_over("#lane-{narwhal.name}"))
-
-  // On a narrow screen, the margin may be covering a lane.
-  if is_over("#margin") { @target = none }
-
-  // A slow tap or an unsteady click lifts the item too, and mustn't change who has it.
-  strayed = (@drag.pointer.x - @pressed_at.x).hypot(@drag.pointer.y - @pressed_at.y)
-  is_scrolled_onto = @target is not none and (picture_top() - @unscrolled_top).abs() > wobble
-  if strayed <= wobble and not is_scrolled_onto and @held is some(item) {
-    @target = trial.setup.wearer(item)
+  @target = if @held is some(item) and aiming.has_stayed_put(@drag.pointer) {
+    trial.setup.wearer(item)
+  } else {
+    aiming.narwhal_under(@drag.pointer)
   }
-}
-
-fn picture_top() -> F64 {
-  page.rect("#picture")?.y else panic("the picture is always drawn")
-}
-
-fn is_over(selector: Str) -> Bool {
-  pointer = page.Rect { x: @drag.pointer.x, y: @drag.pointer.y, width: 1.0, height: 1.0 }
-  page.rect(selector) is some(box) and box.overlaps(pointer)
 }
