@@ -112,7 +112,7 @@ main > header .eureka { color: var(--red-ink); font-size: clamp(1rem, 1.7vw, 1.4
 }
 
 /* These are the parts of the picture's length that the five narwhals don't take up. */
-.experiment {
+.picture {
   --behind-line: 1.1%;
   --ahead-of-line: 10.2%;
   position: relative;
@@ -171,12 +171,12 @@ dialog {
   main > header p { flex-basis: 100%; }
   .toolbar { display: contents; }
   main > header { order: -3; }
-  .toolbar > :first-child, .experiment { order: -1; }
+  .toolbar > :first-child, .picture { order: -1; }
   .buttons { gap: 0.35rem; }
   .buttons button { flex: auto; padding-inline: 0.3rem; font-size: 0.95rem; }
   .buttons button.go { min-width: 9rem; font-size: 1.15rem; }
 
-  .experiment {
+  .picture {
     --across: min(50vw, 17rem);
     --along: calc(var(--across) * 1420 / 468);
     --behind-line: calc(var(--along) * 0.011);

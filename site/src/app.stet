@@ -34,7 +34,7 @@ view Page() {
       </div>
       <Survey/>
       if trial.experiment is some(experiment) { <Brief experiment={experiment}/> }
-      <div id="picture" class="experiment">
+      <div id="picture" class="picture">
         <div class="frame"><Stage/></div>
         <Roster/>
         <margin.Lanes/>

@@ -19,7 +19,7 @@ pub fn mood_of(rank: Rank, swim: Swim) -> Mood {
     swim.log.any(entry => swim.swum - entry.at < fright_time and alarms(entry.event, rank))
   load = swim.load_of(rank)
   if is_frightened and not swim.is_over() { return :startled }
-  if load.count(piece => piece.joined_at > 0) >= 2 { return :smug }
+  if load.count(piece => piece.arrived_during_swim()) >= 2 { return :smug }
   if load.is_empty() and swim.log.any(entry => alarms(entry.event, rank)) { :glum } else { :calm }
 }
 

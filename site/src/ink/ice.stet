@@ -3,6 +3,13 @@ import random
 import ../rules/crack { Crack, length }
 import ./point { Point, polyline }
 
+const ripple_length = 24
+
+// A ripple is at most this far from the middle. It's only drawn where that leaves 6 cm to the wall,
+// on either side, so that its waves don't touch the ice.
+const farthest_ripple = 72
+const room_for_ripples = 2 * (farthest_ripple + 6)
+
 pub fn walls(crack: Crack) -> Text { polyline(north_wall(crack)) + polyline(south_wall(crack)) }
 
 pub fn water(crack: Crack) -> Text { polyline(north_wall(crack) + south_wall(crack).reversed()) }
@@ -15,9 +22,9 @@ pub fn hatching(crack: Crack) -> Text {
 pub fn ripples(crack: Crack) -> Text {
   var rng = random.new(1), path = ""
   for x in 30..length by 70 {
-    if crack.room_at(x) < 156 or crack.room_at(x + 24) < 156 { continue }
+    if min(crack.room_at(x), crack.room_at(x + ripple_length)) < room_for_ripples { continue }
     side = if rng.chance(0.5) { 1 } else { -1 }
-    path.add("M{x} {side * rng.between(44, 72)}q6 -5 12 0t12 0")
+    path.add("M{x} {side * rng.between(44, farthest_ripple)}q6 -5 12 0t12 0")
   }
 
   path

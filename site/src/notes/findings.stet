@@ -14,7 +14,7 @@ pub fn of(swim: Swim) -> List<Finding> {
 
 fn kebab(swim: Swim) -> Finding {
   load = swim.load_of(last_rank)
-  gained = load.count(piece => piece.joined_at > 0)
+  gained = load.count(piece => piece.arrived_during_swim())
   Finding {
     evidence: "{swim.setup.line[last_rank].label} came out last, with {load.size} things and a smirk.",
     ideas: [

@@ -12,13 +12,15 @@ pub fn of(log: [Entry], line: [Narwhal]) -> List<Observation> {
   var notes = List<Observation>()
   for number, entry in log {
     (fact, excuse) = describe(entry.event, line) else continue
-    is_stranding = entry.event is :popped_off(_, from) and from == last_rank
-    needs_excuse = is_stranding or notes.all(note => note.excuse != excuse)
+    needs_excuse = is_stranding(entry.event) or notes.all(note => note.excuse != excuse)
     notes.push(Observation { number, fact, excuse: if needs_excuse { excuse } else { none } })
   }
 
   notes
 }
+
+// There's no tusk behind the last narwhal.
+fn is_stranding(event: Event) -> Bool { event is :popped_off(_, from) and from == last_rank }
 
 const excuses_for_litter: List<Text> = [
   "Storing it for the winter.",
@@ -30,7 +32,7 @@ const excuses_for_litter: List<Text> = [
 
 fn describe(event: Event, line: [Narwhal]) -> (Text, Text)? {
   match event {
-    :popped_off(form, from) if from == last_rank => (
+    :popped_off(form, from) if is_stranding(event) => (
       "{line[from].label} leaves the {form.label} on the ice.",
       excuses_for_litter[Int(form) % excuses_for_litter.size],
     )

@@ -69,6 +69,9 @@ pub fn Piece.carrier(self) -> Rank? {
 
 pub fn Piece.is_stranded(self) -> Bool { @place is :stranded(_, _) }
 
+// It was speared on the way, and wasn't simply worn from the start.
+pub fn Piece.arrived_during_swim(self) -> Bool { @joined_at > 0 }
+
 // The brief's rule about fitting, in both directions.
 pub fn Piece.obeys_the_ice(self, crack: Crack, swum: Distance) -> Bool {
   match @place {

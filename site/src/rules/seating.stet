@@ -22,4 +22,6 @@ pub fn seat_for(piece: Piece, pieces: [Piece]) -> Offset {
   base + position * step
 }
 
-fn is_round_waist(piece: Piece) -> Bool { piece.item.spot == :waist and piece.joined_at == 0 }
+fn is_round_waist(piece: Piece) -> Bool {
+  piece.item.spot == :waist and not piece.arrived_during_swim()
+}
