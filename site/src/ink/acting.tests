@@ -14,7 +14,7 @@ test "a kebab is smug" {
   expect mood_of(4, swim) == :smug and noises(swim).is_empty()
 }
 
-test "with five things handed out evenly, the last narwhal is smug as often as README.md says" {
+test "with five things handed out evenly, the last narwhal is smug after 636 swims in 1000" {
   set_time_limit(120s)
   moods = List.filled_by(1000, index => mood_of(4, finished(scattered(index + 1, 5))))
   expect moods.count(mood => mood == :smug) == 636

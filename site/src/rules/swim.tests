@@ -83,23 +83,16 @@ fn ends_in_a_kebab(setup: Setup) -> Bool {
   size >= 3 and [0, 1, 2, 3].all(rank => swim.load_of(rank).size < size)
 }
 
-fn count_kebabs(trials: Seed, setup_for: fn(Seed) -> Setup) -> Int {
-  var kebabs = 0
-  for seed in 1..=trials {
-    if ends_in_a_kebab(setup_for(seed)) { kebabs += 1 }
-  }
-
-  kebabs
-}
-
-test "after Surprise me, the last narwhal usually emerges as a kebab" {
-  expect count_kebabs(40, seed => dealt(seed, seed)) >= 28
+// Whether each of 1000 swims, in cracks 1 to 1000, ends in a kebab.
+fn kebabs_in(setup_for: fn(Seed) -> Setup) -> List<Bool> {
+  List.filled_by(1000, index => ends_in_a_kebab(setup_for(index + 1)))
 }
 
 test "kebabs are as common as README.md says, for each way of handing things out" {
   set_time_limit(120s)
-  expect count_kebabs(1000, seed => dealt(seed, seed)) == 763
+  surprises = kebabs_in(seed => dealt(seed, seed))
+  expect surprises.count(it => it) == 763 and surprises[..40].count(it => it) >= 28
   for (things, kebabs) in [(5, 399), (8, 696), (12, 779)] {
-    expect count_kebabs(1000, seed => scattered(seed, things)) == kebabs
+    expect kebabs_in(seed => scattered(seed, things)).count(it => it) == kebabs
   }
 }

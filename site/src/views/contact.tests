@@ -100,6 +100,27 @@ fn clearances(tab: BrowserTab, device: Device, form: Form) -> [F64; 2] {
   [north, south]
 }
 
+// How much wider the water is than the sombrero, at its brim, in centimeters.
+fn slack_at_brim(tab: BrowserTab, device: Device) -> F64 {
+  (low, high) = extent(tab, device, "#stage [data-form=sombrero]")
+  shore = stretched(points_of(tab, "#stage .water"), extent(tab, device, "#stage .water"))
+  (north, south) = (shore[..shore.size / 2], shore[shore.size / 2..].reversed())
+  brim = low.toward(high, 0.3).x
+  y_at(south, brim) - y_at(north, brim) - (high.y - low.y)
+}
+
+// The thing touches both walls at this stop, and has left that narwhal by the next.
+fn expect_loss(tab: BrowserTab, device: Device, form: Form, stop: Int, rank: Rank) {
+  tab.type("Distance swum", "{stop}")
+  expect cards(tab)[rank].contains(form.label)
+
+  // A wall closes in by less than 2 cm from one of the slider's stops to the next.
+  for clearance in clearances(tab, device, form) { expect -4.0 <= clearance <= 2.0 }
+  if form == :sombrero { expect slack_at_brim(tab, device).abs() <= 4.0 }
+  tab.type("Distance swum", "{stop + slider_step}")
+  expect not cards(tab)[rank].contains(form.label)
+}
+
 test "on the screen, each thing comes off just as it touches both walls, fresh or crumpled" {
   set_time_limit(300s)
   device = each(desktop, Device { ..tall_phone, is_touched: false })
@@ -107,15 +128,16 @@ test "on the screen, each thing comes off just as it touches both walls, fresh o
     tab = open_with(outfits_for(form), device: device)
     for is_crumpled in [false, true] {
       (stop, rank) = last_stop(form, is_crumpled)
-      tab.type("Distance swum", "{stop}")
-      expect cards(tab)[rank].contains(form.label)
-
-      // A wall closes in by less than 2 cm from one of the slider's stops to the next.
-      for clearance in clearances(tab, device, form) { expect -4.0 <= clearance <= 2.0 }
-      tab.type("Distance swum", "{stop + slider_step}")
-      expect not cards(tab)[rank].contains(form.label)
+      expect_loss(tab, device, form, stop, rank)
     }
 
     tab.close()
+  }
+
+  // These stops don't come from the rules. By Dot's, the sombrero has been crumpled three times.
+  tab = open_with([(:sombrero, :agnes)], device: device)
+  for (stop, rank) in [(164, 0), (1492, 3)] {
+    expect_loss(tab, device, :sombrero, stop, rank)
+    expect cards(tab)[rank].ends_with("nothing on")
   }
 }

@@ -1,11 +1,10 @@
 import json
 import test_tabs { css, open_tab }
 import ../notes/findings
-import ../rules/code
 import ../rules/samples { dressed, finished }
 import ../rules/setup { Narwhal }
 import ../rules/wardrobe { Item }
-import ../visit { open_with }
+import ../visit { open_with, trial_a }
 
 with test_tabs
 
@@ -129,31 +128,28 @@ test "a theory is still written when the browser has no room to save it" {
   expect tab.count(css(".theories li")) == 2
 }
 
-test "a swim finishes even if a saved theory has the largest number that there is" {
-  tab = open_tab("/")
-  theory = `{"number":9223372036854775807,"trial":"","idea":"Tides.","evidence":""}`
-  tab.store(:local, "narwhal-theories", `{"newest_first":[` + theory + "]}")
-  tab.click("To the end")
-  expect tab.is_visible("Swim again") and tab.count(css(".theories li")) == 3
-}
-
 const extremes = [Int.min_value(), -1, Int.max_value() - 1, Int.max_value()]
 
 test "whatever counts were saved, the notes are shown, and a swim is written up" {
   set_time_limit(300s)
   (count, is_same_trial) = (each(extremes), each(false, true))
-  saved = Theory {
+  (trial, has_replications) = each(("153-abcde-________________", true), (trial_a, false))
+  saved = json.encode(Theory {
     number: count,
-    trial: if is_same_trial { code.encode(dressed([])) } else { "" },
+    trial: if is_same_trial { trial } else { "" },
     idea: "Marées.",
     evidence: "",
     replications: count,
-  }
+  })
 
-  tab = open_with([])
-  tab.store(:local, "narwhal-theories", `{"newest_first":[` + json.encode(saved) + "]}")
+  theory = if has_replications { saved } else { saved.replace(`,"replications":` + "{count}", "") }
+  expect theory.contains("replications") == has_replications
+  tab = open_tab("/?trial={trial}")
+  tab.store(:local, "narwhal-theories", `{"newest_first":[` + theory + "]}")
   expect tab.texts(css(".standing .idea")) == ["{count}. Marées."]
   tab.click("To the end")
-  expect tab.count(css(".eureka")) == 1
-  expect tab.count(css(".crossed-out")) == if is_same_trial { 1 } else { 2 }
+  expect tab.is_visible("Swim again") and tab.count(css(".eureka")) == 1
+  crossed_out = if is_same_trial { 1 } else { 2 }
+  expect tab.count(css(".crossed-out")) == crossed_out
+  expect tab.count(css(".theories li")) == crossed_out + 1
 }

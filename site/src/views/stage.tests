@@ -1,38 +1,7 @@
-import test_tabs { BoundingBox, BrowserTab, css, open_tab, wait }
-import ../visit { cards, is_inside, open_with }
+import test_tabs { BoundingBox, css, open_tab, wait }
+import ../visit { is_inside, open_with }
 
 with test_tabs
-
-// How much water the browser has drawn across the crack, in pixels, at this pixel along it.
-fn drawn_gap(tab: BrowserTab, pixel: F64) -> F64 {
-  water = tab.bounding_box(css("#stage .water"))
-  path = tab.attribute(css("#stage .water"), "d") else panic("the water has no path")
-  corners = path[1..].split('L').list().map(text => point.parse(text.replace(" ", ",")))
-  scale = water.width / corners[corners.size / 2].x
-  x = (pixel - water.x) / scale
-  var gap = 0.0
-  for index in 1..corners.size {
-    (a, b) = (corners[index - 1], corners[index])
-    if min(a.x, b.x) <= x < max(a.x, b.x) { gap += a.toward(b, (x - a.x) / (b.x - a.x)).y.abs() }
-  }
-
-  gap * scale
-}
-
-test "on the screen, a sombrero comes off just as it touches the walls, fresh or crumpled" {
-  set_time_limit(120s)
-  tab = open_with([(:sombrero, :agnes)])
-
-  // These are the slider's last stops before Agnes and then Dot lose it.
-  for (rank, swum) in [(0, 164), (3, 1492)] {
-    tab.type("Distance swum", "{swum}")
-    hat = tab.bounding_box(css("#stage .piece"))
-    expect cards(tab)[rank].ends_with("sombrero")
-    expect hat.height.is_near(drawn_gap(tab, hat.x + hat.width * 0.3), 3.0)
-    tab.type("Distance swum", "{swum + 4}")
-    expect cards(tab)[rank].ends_with("nothing on")
-  }
-}
 
 test "at the end, the whole wardrobe is inside the picture" {
   set_time_limit(120s)
