@@ -2,17 +2,14 @@
 import random
 import test_tabs { BrowserTab, css, wait }
 import ./visit {
-  Device, Spot, desktop, ending_a, finish_on, larder, map, open_on, phone, scroll_until, scrolled,
-  shows_ending, solved, spot_on, swum, theory_numbers, trial_a, trial_b,
+  Device, Spot, desktop, ending_a, expect_swipe_to_scroll, finish_on, larder, map, open_on, phone,
+  scroll_until, shows_ending, solved, spot_on, swum, theory_numbers, trial_a, trial_b,
 }
 
 with test_tabs
 
 fn swipe_up_from_map(tab: BrowserTab, x: F64) {
-  from = Spot { x, y: spot_on(tab, map).y }
-  before = scrolled(tab)
-  phone.slide(tab, from, from.plus(0.0, -130.0))
-  expect scrolled(tab) > before + 100.0
+  expect_swipe_to_scroll(tab, Spot { x, y: spot_on(tab, map).y })
 }
 
 test "swiping up from the map after a look only scrolls" {

@@ -2,8 +2,8 @@
 import random
 import test_tabs { BrowserTab, css, wait }
 import ./visit {
-  Device, Spot, desktop, ending_a, finish_on, map, phone, scroll_until, scrolled, shows_ending,
-  spot_on, swum, trial_a, trial_b,
+  Device, Spot, desktop, ending_a, expect_swipe_to_scroll, finish_on, map, phone, scroll_until,
+  shows_ending, spot_on, swum, trial_a, trial_b,
 }
 
 with test_tabs
@@ -85,9 +85,7 @@ test "keys and swipes work within that second" {
   set_time_limit(120s)
   tab = finish_on(phone, [trial_a, trial_b])
   spot = look(phone, tab)
-  before = scrolled(tab)
-  phone.slide(tab, spot, spot.plus(0.0, -130.0))
-  expect scrolled(tab) > before + 100.0
+  expect_swipe_to_scroll(tab, spot)
   tab.press_in("Undo", "enter")
   expect tab.address() == "/?trial={trial_b}"
 }

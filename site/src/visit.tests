@@ -116,6 +116,16 @@ pub fn Device.slide(self, tab: BrowserTab, from: Spot, to: Spot) {
   @up(tab)
 }
 
+// Swipes up by 130 pixels, and expects the page to follow. The finger goes in short stretches,
+// since on a busy machine Chromium may lose much of a long one.
+pub fn expect_swipe_to_scroll(tab: BrowserTab, from: Spot) {
+  before = scrolled(tab)
+  phone.down(tab, from)
+  for rise in 26..=130 by 26 { phone.move(tab, from.plus(0.0, -F64(rise))) }
+  phone.up(tab)
+  expect scrolled(tab) > before + 100.0
+}
+
 // Begins a drag, by resting a finger on the spot, or by pressing there and nudging the mouse.
 pub fn Device.pick_up(self, tab: BrowserTab, at: Spot) {
   @down(tab, at)

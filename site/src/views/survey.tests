@@ -1,6 +1,9 @@
 import test_tabs { css, open_tab, wait }
 import ../rules/crack { Crack }
-import ../visit { cards, map, open_on, phone, scroll_until, spot_on, swum, theory_numbers, trial_a }
+import ../visit {
+  cards, expect_swipe_to_scroll, map, open_on, phone, scroll_until, spot_on, swum, theory_numbers,
+  trial_a,
+}
 
 with test_tabs
 
@@ -58,9 +61,7 @@ test "the keys still wind the swim after a finger has tapped the map, or swiped 
   expect swum(tab) == 1632
   tab.press_in(map, "right")
   expect swum(tab) == 1636
-  from = spot_on(tab, map)
-  phone.slide(tab, from, from.plus(0.0, -130.0))
-  expect spot_on(tab, map).y < from.y
+  expect_swipe_to_scroll(tab, spot_on(tab, map))
   tab.press("right")
   expect swum(tab) == 1640
 }
